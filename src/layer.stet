@@ -1,0 +1,139 @@
+// One Bloom filter of a fixed size.
+//
+// An item is recorded by a few probes, each of which sets four bits in one word. That takes a
+// quarter of the memory reads that single bits would, for slightly more memory.
+//
+// A probe for a new item passes a word that has n bits set with a chance of n^4 in 64^4. The layer
+// keeps the sum of n^4 over its words, which is its weight. So it knows its error rate from the
+// bits themselves, and needs no count of items, which a merge would make wrong.
+
+import splitmix
+
+// The weight of a word that has every bit set.
+pub const full_weight = 64 * 64 * 64 * 64
+
+// The most that one probe adds to a layer's weight.
+const max_probe_weight = full_weight - 60 * 60 * 60 * 60
+
+// What a Layer takes apart from its words.
+pub const overhead_bytes = 64
+
+pub data Shape {
+  word_count: Size,
+  probe_count: u8,
+  // The mean weight of a word at which the layer has used up its share of the error target.
+  mean_weight_limit: u32,
+} where word_count >= 1
+
+pub fn Shape.memory_bytes(self) -> Int { 8 * @word_count + overhead_bytes }
+
+pub fn Shape.weight_limit(self) -> Int { @word_count * Int(@mean_weight_limit) }
+
+pub type Layer { pub readonly shape: Shape, words: List<u64>, pub readonly weight: Int }
+  where words.size == shape.word_count
+  claim @weight == @words.sum(weight_of)
+
+pub fn Layer.new(shape: Shape) -> Layer {
+  claim result.shape == shape and result.weight == 0
+
+  Layer { shape, words: List.filled(shape.word_count, u64(0)), weight: 0 }
+}
+
+// A key is an item's hash, whose bits have been well mixed.
+pub fn Layer.has(self, key: u64) -> Bool {
+  claim result == @records(key)
+
+  for number in 0..Int(@shape.probe_count) {
+    probe = Probe.new(key, number, @words.size)
+    if not has_bits(@words[probe.index], probe.mask) { return false }
+  }
+
+  true
+}
+
+pub fn Layer.add(edit self, key: u64) {
+  claim @records(key) and @covers(old self)
+  claim if not (old self).is_full() { not @is_overfull() }
+
+  for number in 0..Int(@shape.probe_count) {
+    invariant @shape == old @shape and has_all_bits(@words, old @words)
+    invariant every done in 0..number { passes(@words, key, done) }
+    invariant @weight == @words.sum(weight_of)
+    invariant @weight <= old @weight + number * max_probe_weight
+
+    probe = Probe.new(key, number, @words.size)
+    before = @words[probe.index]
+    proof probe_adds_little(before, probe.mask)
+    @words[probe.index] = before | probe.mask
+    @weight += weight_of(before | probe.mask) - weight_of(before)
+  }
+}
+
+// Whether one more item could take the layer past its share of the error target.
+pub fn Layer.is_full(self) -> Bool {
+  @weight + Int(@shape.probe_count) * max_probe_weight > @shape.weight_limit()
+}
+
+pub fn Layer.is_overfull(self) -> Bool { @weight > @shape.weight_limit() }
+
+// The chance that the layer has a random key.
+pub fn Layer.error_rate(self) -> F64 { @pass_rate().powi(@shape.probe_count) }
+
+fn Layer.pass_rate(self) -> F64 { F64(@weight) / F64(full_weight) / F64(@words.size) }
+
+data Probe { index: Size, mask: u64 }
+
+// Each probe is drawn afresh from the key. Stepping by a second hash is cheaper, but makes the
+// probes of different keys line up, which a small layer with a strict target can't afford.
+fn Probe.new(key: u64, number: Int, word_count: Size) -> Probe {
+  require word_count >= 1
+  claim result.index < word_count and result.mask.count_ones() <= 4
+
+  draw = splitmix.mix(key +% u64.wrap(number) *% splitmix.increment)
+  Probe {
+    index: Int(draw.mul_high(u64(word_count))),
+    mask: bit(draw) | bit(draw >> 6) | bit(draw >> 12) | bit(draw >> 18),
+  }
+}
+
+fn bit(draw: u64) -> u64 { u64(1) << Int(draw & 63) }
+
+fn has_bits(word: u64, mask: u64) -> Bool { (word & mask) == mask }
+
+fn weight_of(word: u64) -> Int {
+  ones = word.count_ones()
+  (ones * ones) * (ones * ones)
+}
+
+pub spec fn Layer.records(self, key: u64) -> Bool {
+  every number in 0..Int(@shape.probe_count) { passes(@words, key, number) }
+}
+
+// Whether this layer has the other's shape, and every bit that it has.
+pub spec fn Layer.covers(self, other: Layer) -> Bool {
+  @shape == other.shape and has_all_bits(@words, other.words)
+}
+
+spec fn passes(words: [u64], key: u64, number: Int) -> Bool {
+  if not (1 <= words.size <= 1 << 56) { return false }
+  probe = Probe.new(key, number, words.size)
+  has_bits(words[probe.index], probe.mask)
+}
+
+spec fn has_all_bits(words: [u64], others: [u64]) -> Bool {
+  words.size == others.size and every i in 0..words.size { has_bits(words[i], others[i]) }
+}
+
+proof fn probe_adds_little(word: u64, mask: u64) {
+  require mask.count_ones() <= 4
+  claim weight_of(word | mask) - weight_of(word) <= max_probe_weight
+
+  prove (word | mask).count_ones() <= word.count_ones() + mask.count_ones()
+
+  fourth_powers_are_close(word.count_ones(), (word | mask).count_ones())
+}
+
+proof fn fourth_powers_are_close(a: Int, b: Int) {
+  require 0 <= a <= 64, 0 <= b <= 64, b <= a + 4
+  claim (b * b) * (b * b) - (a * a) * (a * a) <= max_probe_weight by { cases b }
+}

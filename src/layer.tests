@@ -1,0 +1,39 @@
+import splitmix
+
+const shape = Shape { word_count: 200, probe_count: 2, mean_weight_limit: 1 << 20 }
+
+fn key_of(n: Int) -> u64 { splitmix.mix(u64(n)) }
+
+test "an empty layer has nothing" (key: u64) {
+  layer = Layer(shape)
+  expect not layer.has(key) and layer.error_rate() == 0.0
+}
+
+test "a layer has every key that was added" (keys: List<u64>) {
+  var layer = Layer(shape)
+  for key in keys { layer.add(key) }
+  expect keys.all(key => layer.has(key))
+}
+
+test "a layer is full just short of its share of the errors" {
+  var layer = Layer(shape), count = 0
+  while not layer.is_full() {
+    layer.add(key_of(count))
+    count += 1
+  }
+
+  // Room for one more item is 3.7% of this layer's weight limit, and so 7.2% of its errors.
+  expect 0.928 / 256.0 < layer.error_rate() <= 1.0 / 256.0
+}
+
+test "the error rate is the share of other keys that it has" {
+  var layer = Layer(shape)
+  for n in 0..each(1000, 2000, 5000, 50_000) { layer.add(key_of(n)) }
+
+  var mistakes = 0
+  for n in 100_000..300_000 { mistakes += Int(layer.has(key_of(n))) }
+
+  // The tolerance is four standard deviations.
+  expected = layer.error_rate() * 200_000.0
+  expect (F64(mistakes) - expected).abs() <= 4.0 * expected.sqrt()
+}
