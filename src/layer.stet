@@ -19,6 +19,8 @@ const max_probe_weight = full_weight - 60 * 60 * 60 * 60
 pub const overhead_bytes = 64
 
 pub data Shape {
+  // How many times the filter had grown when it opened this layer.
+  level: Size,
   word_count: Size,
   probe_count: u8,
   // The mean weight of a word at which the layer has used up its share of the error target.

@@ -1,6 +1,6 @@
 import splitmix
 
-const shape = Shape { word_count: 200, probe_count: 2, mean_weight_limit: 1 << 20 }
+const shape = Shape { level: 0, word_count: 200, probe_count: 2, mean_weight_limit: 1 << 20 }
 
 fn key_of(n: Int) -> u64 { splitmix.mix(u64(n)) }
 

@@ -1,0 +1,82 @@
+// Turns a user's settings into the shape of each layer.
+//
+// Each layer has twice the memory of the one before, and 7/8 of its errors. The first gets 1/8 of
+// the target, so the shares add up to less than the target however many layers there are.
+
+import ./layer { Shape }
+
+const tightening = 0.875
+
+// A layer gets enough probes that each may pass at least this often when it's full. That leaves
+// about half of its bits set, which takes the least memory.
+const best_pass_rate = 1.0 / 16.0
+
+// How many probes a word can take, on average, before it passes that often.
+const probes_per_word = 10.0
+
+// A layer with this many words for each probe has room for an item, even in the worst case.
+const spare_words_per_probe = 4.0
+
+// Two items have the same 64-bit hash this often, so no filter can do better.
+pub const collision_rate = F64(1).ldexp(-64)
+
+pub data Settings {
+  // The largest share of new items that may be mistaken for seen ones, such as 0.001.
+  error_target: F64,
+  // The memory ceiling. Memory is only taken as layers are opened.
+  max_bytes: Int,
+  // About how many items the first layer holds.
+  initial_capacity: Int = 10_000,
+  // How many filters, this one included, can be merged into one that still meets the target.
+  shards: Int = 2,
+}
+
+pub table SettingsError | message: Str {
+  bad_error_target      | "error_target must be below 1, and at least 2^-64"
+  bad_initial_capacity  | "initial_capacity must be at least 1"
+  bad_shards            | "shards must be at least 1"
+  ceiling_too_low       | "the first layer doesn't fit: raise max_bytes, or lower initial_capacity"
+}
+
+SettingsError is Shown {
+  fn text(self) -> Text { @message }
+}
+
+// Checks the settings, and returns the shape of the layer that a filter starts with.
+pub fn Settings.first_shape(self) -> Shape fails SettingsError {
+  claim if succeeds { result.memory_bytes() <= @max_bytes }
+
+  if not (collision_rate <= @error_target < 1.0) { fail :bad_error_target }
+  if @initial_capacity < 1 { fail :bad_initial_capacity }
+  if @shards < 1 { fail :bad_shards }
+
+  first = @shape(0) else fail :ceiling_too_low
+  if first.memory_bytes() > @max_bytes { fail :ceiling_too_low }
+  first
+}
+
+// The settings must have been checked. Returns none for a layer that no list could hold. The
+// ceiling plays no part, so filters with different ceilings have layers of the same shapes.
+pub fn Settings.shape(self, level: Size) -> Shape? {
+  words_per_probe = F64(@initial_capacity) / probes_per_word + spare_words_per_probe
+  first_words = (words_per_probe * F64(probes_for(@error_share(0)))).ceil()
+  word_count = try first_words.ldexp(level).to_int(1, 1 << 48)
+
+  share = @error_share(level)
+  probe_count = probes_for(share)
+  pass_rate = share.pow(1.0 / F64(probe_count))
+  limit = (pass_rate * F64(layer.full_weight)).floor().to_int(0, layer.full_weight)
+    else panic("a layer's share of a checked target is between 0 and 1")
+
+  Shape { level, word_count, probe_count, mean_weight_limit: u32(limit) }
+}
+
+fn Settings.error_share(self, level: Size) -> F64 {
+  @error_target / F64(@shards) * (1.0 - tightening) * tightening.powi(level)
+}
+
+fn probes_for(error_share: F64) -> u8 {
+  var count: u8 = 1
+  while best_pass_rate.powi(count) > error_share { count += 1 }
+  count
+}
