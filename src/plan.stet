@@ -43,7 +43,7 @@ SettingsError is Shown {
 }
 
 // Checks the settings, and returns the shape of the layer that a filter starts with.
-pub fn Settings.first_shape(self) -> Shape fails SettingsError {
+internal fn Settings.first_shape(self) -> Shape fails SettingsError {
   claim if succeeds { result.memory_bytes() <= @max_bytes }
 
   if not (collision_rate <= @error_target < 1.0) { fail :bad_error_target }
@@ -57,7 +57,7 @@ pub fn Settings.first_shape(self) -> Shape fails SettingsError {
 
 // The settings must have been checked. Returns none for a layer that no list could hold. The
 // ceiling plays no part, so filters with different ceilings have layers of the same shapes.
-pub fn Settings.shape(self, level: Size) -> Shape? {
+internal fn Settings.shape(self, level: Size) -> Shape? {
   words_per_probe = F64(@initial_capacity) / probes_per_word + spare_words_per_probe
   first_words = (words_per_probe * F64(probes_for(@error_share(0)))).ceil()
   word_count = try first_words.ldexp(level).to_int(1, 1 << 48)

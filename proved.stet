@@ -1,0 +1,27 @@
+// The package's promises, in terms of the calls that its users make. This file is only here for its
+// proofs, which hold whatever hash the filter was given.
+import ./growing_filter { Filter }
+
+pub fn added_item_stays_seen(edit filter: Filter<Int>, item: Int, later: [Int]) {
+  claim filter.check(item) == :probably_seen
+
+  _ = filter.add(item)
+  for other in later {
+    invariant filter.check(item) == :probably_seen
+
+    _ = filter.add(other)
+  }
+}
+
+pub fn adding_a_seen_item_changes_nothing(edit filter: Filter<Int>, item: Int) {
+  claim identical(filter, old filter)
+
+  if filter.check(item) == :probably_seen { _ = filter.add(item) }
+}
+
+pub fn add_answers_as_check_does(edit filter: Filter<Int>, item: Int) -> Bool {
+  claim result
+
+  before = filter.check(item)
+  filter.add(item) == before
+}

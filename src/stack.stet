@@ -1,0 +1,77 @@
+// A filter's layers, and when it opens another. It sees only keys, and so isn't generic.
+
+import ./layer { Layer, Shape }
+import ./plan { Settings, SettingsError }
+
+pub type Answer = definitely_new | probably_seen
+
+pub type Stack { pub readonly settings: Settings, pub readonly layers: List<Layer> }
+  where layers.size >= 1
+  claim @layers.sum(layer => layer.shape.memory_bytes()) <= @settings.max_bytes
+
+pub fn Stack.new(settings: Settings) -> Stack fails SettingsError {
+  Stack { settings, layers: [Layer(settings.first_shape())] }
+}
+
+pub fn Stack.check(self, key: u64) -> Answer {
+  claim (result == :probably_seen) == @records(key)
+
+  // The later layers hold most of the items.
+  for layer in reverse @layers {
+    if layer.has(key) { return :probably_seen }
+  }
+
+  :definitely_new
+}
+
+pub fn Stack.add(edit self, key: u64) -> Answer {
+  claim (result == :probably_seen) == (old self).records(key)
+  claim if result == :probably_seen { identical(self, old self) }
+  claim @records(key) and @remembers(old self)
+  claim identical(@settings, old @settings)
+
+  if @check(key) == :probably_seen { return :probably_seen }
+
+  index = @make_room()
+  @layers[index].add(key)
+  :definitely_new
+}
+
+// Returns the layer that a new item should go in, and opens it if need be.
+fn Stack.make_room(edit self) -> Size {
+  if @layers.find_last_where(layer => not layer.is_full()) is some(index) { return index }
+
+  shape = @next_shape() else return @overflow_layer()
+  @layers.push(Layer(shape))
+  @layers.size - 1
+}
+
+// Returns none if another layer would break the ceiling.
+fn Stack.next_shape(self) -> Shape? {
+  shape = try @settings.shape(@top_level() + 1)
+  if shape.memory_bytes() <= @spare_bytes() { shape } else { none }
+}
+
+// Extra items do the least harm in the largest layer.
+fn Stack.overflow_layer(self) -> Size { @layers.size - 1 }
+
+fn Stack.top_level(self) -> Size { @layers.size - 1 }
+
+fn Stack.spare_bytes(self) -> Int { @settings.max_bytes - @memory_bytes() }
+
+pub fn Stack.memory_bytes(self) -> Int {
+  claim result <= @settings.max_bytes
+
+  @layers.sum(layer => layer.shape.memory_bytes())
+}
+
+pub spec fn Stack.records(self, key: u64) -> Bool {
+  any layer in @layers { layer.records(key) }
+}
+
+// Whether it has every key that the other has.
+pub spec fn Stack.remembers(self, other: Stack) -> Bool {
+  every key: u64 {
+    if other.records(key) { @records(key) }
+  }
+}

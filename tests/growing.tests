@@ -1,0 +1,42 @@
+import growing_filter { Filter, Settings }
+import xxh
+import ./helpers { count_seen, cramped, empty, filled, measured_error_rate, roomy }
+
+fn hash_text(text: Str) -> u64 { xxh.xxh64(text) }
+
+test "an item is new until it's added" {
+  var filter = Filter<Str>.new(hash_text, roomy)
+  item = each("", "ann@example.com")
+  expect filter.check(item) == :definitely_new
+  expect filter.add(item) == :definitely_new
+  expect filter.check(item) == :probably_seen
+  expect filter.add(item) == :probably_seen
+  expect filter.check("bob@example.com") == :definitely_new
+}
+
+test "it grows to hundreds of times its first size, forgets nothing, and meets its target" {
+  error_target = each(0.5, 0.01, 0.001)
+  filter = filled(Settings { ..roomy, error_target, shards: 1 }, 0, 50_000)
+  expect filter.layer_count() >= 8
+  expect count_seen(filter, 0, 50_000) == 50_000
+  expect measured_error_rate(filter) <= error_target
+}
+
+test "a layer that fits exactly is opened, and one that's a byte too large isn't" {
+  three_layers = filled(cramped, 0, 2000).memory_bytes()
+  expect filled(Settings { ..roomy, max_bytes: three_layers }, 0, 2000).layer_count() == 3
+  expect filled(Settings { ..roomy, max_bytes: three_layers - 1 }, 0, 2000).layer_count() == 2
+}
+
+test "items are still accepted far past the ceiling" {
+  filter = filled(cramped, 0, 50_000)
+  expect count_seen(filter, 0, 50_000) == 50_000
+  expect filter.memory_bytes() <= cramped.max_bytes
+}
+
+test "any settings are refused or work" (settings: Settings, max_bytes: u16, items: List<Int>) {
+  var filter = empty(Settings { ..settings, max_bytes }) catch _ { return }
+  for item in items { _ = filter.add(item) }
+  expect items.all(item => filter.check(item) == :probably_seen)
+  expect filter.memory_bytes() <= max_bytes
+}

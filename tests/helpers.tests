@@ -1,0 +1,29 @@
+import growing_filter { Filter, Settings }
+
+// Starts small, so that a few thousand items open several layers.
+pub const roomy = Settings { error_target: 0.01, max_bytes: 1 << 30, initial_capacity: 100 }
+
+// Has room for three layers.
+pub const cramped = Settings { ..roomy, max_bytes: 4000 }
+
+// Real hashes have fewer patterns, so this one is a harder test.
+pub fn identity(n: Int) -> u64 { u64.wrap(n) }
+
+pub fn empty(settings: Settings) -> Filter<Int> { Filter<Int>.new(identity, settings) }
+
+pub fn filled(settings: Settings, from: Int, to: Int) -> Filter<Int> {
+  var filter = empty(settings)
+  for n in from..to { _ = filter.add(n) }
+  filter
+}
+
+pub fn count_seen(filter: Filter<Int>, from: Int, to: Int) -> Int {
+  var count = 0
+  for n in from..to { count += Int(filter.check(n) == :probably_seen) }
+  count
+}
+
+// The share of 100,000 negative numbers that are mistaken for seen.
+pub fn measured_error_rate(filter: Filter<Int>) -> F64 {
+  F64(count_seen(filter, -100_000, 0)) / 100_000.0
+}
