@@ -16,6 +16,12 @@ pub type SettingsError = plan.SettingsError
 // :definitely_new or :probably_seen.
 pub type Answer = stack.Answer
 
+// :target_holds, or else why it doesn't:
+// - :ceiling_reached means that the filter needed another layer, and max_bytes left no room for it.
+// - :target_missed means that the estimated error rate is over the target anyway. More filters were
+//   merged than `shards` allowed for, or the target is too strict for so many 64-bit hashes.
+pub type Status = stack.Status
+
 pub type Filter<Item> { hash: fn(Item) -> u64, stack: Stack }
 
 // The hash should use all of its 64 bits, since items with the same hash can't be told apart.
@@ -29,6 +35,12 @@ pub fn Filter.check(self, item: Item) -> Answer { @stack.check(@key_of(item)) }
 
 // Records an item, and returns what `check` would have said just before. It never refuses one.
 pub fn Filter.add(edit self, item: Item) -> Answer { @stack.add(@key_of(item)) }
+
+// Says whether the error target still holds. The filter goes on working either way.
+pub fn Filter.status(self) -> Status { @stack.status() }
+
+// The chance, from 0 to 1, that a new item would now be mistaken for a seen one.
+pub fn Filter.estimated_error_rate(self) -> F64 { @stack.error_rate() }
 
 // The memory that the layers take, which is never more than max_bytes.
 pub fn Filter.memory_bytes(self) -> Int {

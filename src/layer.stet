@@ -81,6 +81,13 @@ pub fn Layer.is_overfull(self) -> Bool { @weight > @shape.weight_limit() }
 // The chance that the layer has a random key.
 pub fn Layer.error_rate(self) -> F64 { @pass_rate().powi(@shape.probe_count) }
 
+// Roughly how many keys it takes to set this many bits. It's infinite once they're all set.
+pub fn Layer.estimated_keys(self) -> F64 {
+  share_set = @pass_rate().sqrt().sqrt()
+  bits_per_key = 4.0 * F64(@shape.probe_count)
+  64.0 * F64(@words.size) / bits_per_key * (1.0 / (1.0 - share_set)).ln()
+}
+
 fn Layer.pass_rate(self) -> F64 { F64(@weight) / F64(full_weight) / F64(@words.size) }
 
 data Probe { index: Size, mask: u64 }

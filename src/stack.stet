@@ -5,6 +5,8 @@ import ./plan { Settings, SettingsError }
 
 pub type Answer = definitely_new | probably_seen
 
+pub type Status = target_holds | ceiling_reached | target_missed
+
 pub type Stack { pub readonly settings: Settings, pub readonly layers: List<Layer> }
   where layers.size >= 1
   claim @layers.sum(layer => layer.shape.memory_bytes()) <= @settings.max_bytes
@@ -63,6 +65,32 @@ pub fn Stack.memory_bytes(self) -> Int {
   claim result <= @settings.max_bytes
 
   @layers.sum(layer => layer.shape.memory_bytes())
+}
+
+pub fn Stack.error_rate(self) -> F64 {
+  var rate = 0.0
+  for layer in @layers {
+    // However strict a layer is, a new item may have the same hash as one that's in it.
+    collisions = layer.estimated_keys() * plan.collision_rate
+    rate += (1.0 - rate) * min(layer.error_rate() + collisions, 1.0)
+  }
+
+  rate
+}
+
+pub fn Stack.status(self) -> Status {
+  claim if result == :target_holds {
+    @error_rate() <= @settings.error_target and every layer in @layers { not layer.is_overfull() }
+  }
+
+  claim if @is_out_of_room() { result == :ceiling_reached }
+
+  if @is_out_of_room() or @layers.any(layer => layer.is_overfull()) { return :ceiling_reached }
+  if @error_rate() <= @settings.error_target { :target_holds } else { :target_missed }
+}
+
+fn Stack.is_out_of_room(self) -> Bool {
+  @layers.all(layer => layer.is_full()) and @next_shape() is none
 }
 
 pub spec fn Stack.records(self, key: u64) -> Bool {

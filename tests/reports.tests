@@ -1,0 +1,38 @@
+import growing_filter { Settings }
+import ./helpers { cramped, empty, filled, measured_error_rate, roomy }
+
+test "an empty filter makes no errors" {
+  filter = empty(roomy)
+  expect filter.estimated_error_rate() == 0.0 and filter.status() == :target_holds
+}
+
+test "the estimate matches the errors that are made, before and after the ceiling" {
+  filter = filled(each(roomy, cramped), 0, each(500, 2000, 50_000))
+  estimate = filter.estimated_error_rate()
+  deviation = (estimate * (1.0 - estimate) / 100_000.0).sqrt()
+  expect (measured_error_rate(filter) - estimate).abs() <= 4.0 * deviation
+}
+
+test "the target holds until the moment that a filter with more room would grow" {
+  var small = empty(cramped), large = empty(roomy), n = 0
+  while small.status() == :target_holds {
+    expect small.add(n) == large.add(n)
+    expect small.memory_bytes() == large.memory_bytes()
+    n += 1
+  }
+
+  expect large.add(n) == :definitely_new and large.memory_bytes() > cramped.max_bytes
+  for later in n..n + 5000 {
+    expect small.status() == :ceiling_reached
+    _ = small.add(later)
+  }
+
+  expect measured_error_rate(small) > cramped.error_target
+}
+
+test "a target that equal hashes alone would break is reported as missed" {
+  // One in 10^16 is the chance of matching one of 1,845 hashes, and the layers may use half of it.
+  settings = Settings { ..roomy, error_target: 1e-16 }
+  expect filled(settings, 0, 900).status() == :target_holds
+  expect filled(settings, 0, 1850).status() == :target_missed
+}
