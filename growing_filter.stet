@@ -7,11 +7,13 @@ pub module
 
 import splitmix
 import ./src/plan
+import ./src/saving
 import ./src/stack { Stack }
 
 // error_target and max_bytes, and optionally initial_capacity and shards.
 pub type Settings = plan.Settings
 pub type SettingsError = plan.SettingsError
+pub type RestoreError = saving.RestoreError
 
 // :definitely_new or :probably_seen.
 pub type Answer = stack.Answer
@@ -22,12 +24,16 @@ pub type Answer = stack.Answer
 //   merged than `shards` allowed for, or the target is too strict for so many 64-bit hashes.
 pub type Status = stack.Status
 
+// The user's hash. It should use all 64 bits, since items with the same hash can't be told apart.
+//
+// With any other hash, a filter's bits would have added items reported as new. The name is saved
+// with the filter to catch that, so change it whenever the function or its seed changes.
+pub data Hasher<Item> { name: Text, hash: fn(Item) -> u64 }
+
 pub type Filter<Item> { hash: fn(Item) -> u64, stack: Stack }
 
-// The hash should use all of its 64 bits, since items with the same hash can't be told apart.
-pub fn Filter.new(take hash: fn(Item) -> u64, settings: Settings) -> Filter<Item>
-    fails SettingsError {
-  Filter { hash, stack: Stack(settings) }
+pub fn Filter.new(hasher: Hasher<Item>, settings: Settings) -> Filter<Item> fails SettingsError {
+  Filter { hash: hasher.hash, stack: Stack(hasher.name, settings) }
 }
 
 // Says whether an item has been added, without adding it.
@@ -52,6 +58,16 @@ pub fn Filter.memory_bytes(self) -> Int {
 pub fn Filter.layer_count(self) -> Int { @stack.layers.size }
 
 pub fn Filter.settings(self) -> Settings { @stack.settings }
+
+pub fn Filter.hasher(self) -> Hasher<Item> { Hasher { name: @stack.hash_name, hash: @hash } }
+
+// Returns the filter and its settings as bytes, which are the same on every platform.
+pub fn Filter.save(self) -> List<u8> { saving.save(@stack) }
+
+// Reads what `save` returned. The filter carries on as if it had never stopped.
+pub fn Filter.restore(hasher: Hasher<Item>, saved: [u8]) -> Filter<Item> fails RestoreError {
+  Filter { hash: hasher.hash, stack: saving.restore(saved, hasher.name) }
+}
 
 // Mixing lets a hash with patterns in it, such as a row number, work as well as any other.
 fn Filter.key_of(self, item: Item) -> u64 { splitmix.mix(@hash(item)) }

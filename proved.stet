@@ -25,3 +25,9 @@ pub fn add_answers_as_check_does(edit filter: Filter<Int>, item: Int) -> Bool {
   before = filter.check(item)
   filter.add(item) == before
 }
+
+pub fn restoring_gives_what_was_saved(filter: Filter<Int>) -> Filter<Int> {
+  claim if succeeds { identical(result, filter) }
+
+  Filter.restore(filter.hasher(), filter.save())
+}

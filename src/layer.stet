@@ -7,6 +7,7 @@
 // keeps the sum of n^4 over its words, which is its weight. So it knows its error rate from the
 // bits themselves, and needs no count of items, which a merge would make wrong.
 
+import bytes { Bytes }
 import splitmix
 
 // The weight of a word that has every bit set.
@@ -34,6 +35,8 @@ pub fn Shape.weight_limit(self) -> Int { @word_count * Int(@mean_weight_limit) }
 pub type Layer { pub readonly shape: Shape, words: List<u64>, pub readonly weight: Int }
   where words.size == shape.word_count
   claim @weight == @words.sum(weight_of)
+
+pub Layer is Bytes
 
 pub fn Layer.new(shape: Shape) -> Layer {
   claim result.shape == shape and result.weight == 0

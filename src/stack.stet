@@ -1,5 +1,6 @@
 // A filter's layers, and when it opens another. It sees only keys, and so isn't generic.
 
+import bytes { Bytes }
 import ./layer { Layer, Shape }
 import ./plan { Settings, SettingsError }
 
@@ -7,12 +8,24 @@ pub type Answer = definitely_new | probably_seen
 
 pub type Status = target_holds | ceiling_reached | target_missed
 
-pub type Stack { pub readonly settings: Settings, pub readonly layers: List<Layer> }
-  where layers.size >= 1
+pub type Stack {
+  pub readonly hash_name: Text,
+  pub readonly settings: Settings,
+  pub readonly layers: List<Layer>,
+} where layers.size >= 1
   claim @layers.sum(layer => layer.shape.memory_bytes()) <= @settings.max_bytes
 
-pub fn Stack.new(settings: Settings) -> Stack fails SettingsError {
-  Stack { settings, layers: [Layer(settings.first_shape())] }
+pub Stack is Bytes
+
+pub fn Stack.new(hash_name: Str, settings: Settings) -> Stack fails SettingsError {
+  Stack { hash_name, settings, layers: [Layer(settings.first_shape())] }
+}
+
+// Whether its settings are valid, and give its layers' shapes. One that was read from bytes may
+// not.
+pub fn Stack.follows_plan(self) -> Bool {
+  _ = @settings.first_shape() catch _ { return false }
+  @layers.all(layer => @settings.shape(layer.shape.level) == layer.shape)
 }
 
 pub fn Stack.check(self, key: u64) -> Answer {

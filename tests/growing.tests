@@ -1,11 +1,11 @@
-import growing_filter { Filter, Settings }
+import growing_filter { Filter, Hasher, Settings }
 import xxh
 import ./helpers { count_seen, cramped, empty, filled, measured_error_rate, roomy }
 
 fn hash_text(text: Str) -> u64 { xxh.xxh64(text) }
 
 test "an item is new until it's added" {
-  var filter = Filter<Str>.new(hash_text, roomy)
+  var filter = Filter.new(Hasher<Str> { name: "xxh64", hash: hash_text }, roomy)
   item = each("", "ann@example.com")
   expect filter.check(item) == :definitely_new
   expect filter.add(item) == :definitely_new

@@ -1,4 +1,4 @@
-import growing_filter { Filter, Settings }
+import growing_filter { Filter, Hasher, Settings }
 
 // Starts small, so that a few thousand items open several layers.
 pub const roomy = Settings { error_target: 0.01, max_bytes: 1 << 30, initial_capacity: 100 }
@@ -9,7 +9,9 @@ pub const cramped = Settings { ..roomy, max_bytes: 4000 }
 // Real hashes have fewer patterns, so this one is a harder test.
 pub fn identity(n: Int) -> u64 { u64.wrap(n) }
 
-pub fn empty(settings: Settings) -> Filter<Int> { Filter<Int>.new(identity, settings) }
+pub fn hasher() -> Hasher<Int> { Hasher { name: "identity", hash: identity } }
+
+pub fn empty(settings: Settings) -> Filter<Int> { Filter.new(hasher(), settings) }
 
 pub fn filled(settings: Settings, from: Int, to: Int) -> Filter<Int> {
   var filter = empty(settings)
