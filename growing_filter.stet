@@ -14,6 +14,7 @@ import ./src/stack { Stack }
 pub type Settings = plan.Settings
 pub type SettingsError = plan.SettingsError
 pub type RestoreError = saving.RestoreError
+pub type MergeError = stack.MergeError
 
 // :definitely_new or :probably_seen.
 pub type Answer = stack.Answer
@@ -41,6 +42,13 @@ pub fn Filter.check(self, item: Item) -> Answer { @stack.check(@key_of(item)) }
 
 // Records an item, and returns what `check` would have said just before. It never refuses one.
 pub fn Filter.add(edit self, item: Item) -> Answer { @stack.add(@key_of(item)) }
+
+// Adds all of the other filter's items. It needs the same hasher and settings, apart from
+// max_bytes. This filter keeps its own ceiling, and is unchanged if the call fails.
+pub fn Filter.merge(edit self, other: Filter<Item>) fails MergeError {
+  if other.hash != @hash { fail :different_hash }
+  @stack.merge(other.stack)
+}
 
 // Says whether the error target still holds. The filter goes on working either way.
 pub fn Filter.status(self) -> Status { @stack.status() }

@@ -31,3 +31,12 @@ pub fn restoring_gives_what_was_saved(filter: Filter<Int>) -> Filter<Int> {
 
   Filter.restore(filter.hasher(), filter.save())
 }
+
+pub fn merging_loses_nothing(edit filter: Filter<Int>, other: Filter<Int>, item: Int) {
+  proved require identical(filter.hasher(), other.hasher())
+  claim if (old filter).check(item) == :probably_seen { filter.check(item) == :probably_seen }
+  claim if succeeds and other.check(item) == :probably_seen { filter.check(item) == :probably_seen }
+  claim if fails { identical(filter, old filter) }
+
+  filter.merge(other)
+}

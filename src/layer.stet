@@ -74,6 +74,30 @@ pub fn Layer.add(edit self, key: u64) {
   }
 }
 
+// Sets every bit that the other layer has.
+pub fn Layer.merge(edit self, other: Layer) {
+  require other.shape == @shape
+  claim @covers(old self) and @covers(other)
+
+  for index, word in other.words {
+    invariant @shape == old @shape and has_all_bits(@words, old @words)
+    invariant every done in 0..index { has_bits(@words[done], other.words[done]) }
+
+    @words[index] |= word
+  }
+
+  @weight = @words.sum(weight_of)
+}
+
+// The weight that `merge` would leave.
+pub fn Layer.merged_weight(self, other: Layer) -> Int {
+  require other.shape == @shape
+
+  var weight = 0
+  for index, word in other.words { weight += weight_of(@words[index] | word) }
+  weight
+}
+
 // Whether one more item could take the layer past its share of the error target.
 pub fn Layer.is_full(self) -> Bool {
   @weight + Int(@shape.probe_count) * max_probe_weight > @shape.weight_limit()

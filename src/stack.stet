@@ -1,5 +1,7 @@
 // A filter's layers, and when it opens another. It sees only keys, and so isn't generic.
 
+part merging
+
 import bytes { Bytes }
 import ./layer { Layer, Shape }
 import ./plan { Settings, SettingsError }
@@ -67,10 +69,14 @@ fn Stack.next_shape(self) -> Shape? {
   if shape.memory_bytes() <= @spare_bytes() { shape } else { none }
 }
 
-// Extra items do the least harm in the largest layer.
-fn Stack.overflow_layer(self) -> Size { @layers.size - 1 }
+// Extra items do the least harm in the largest layer. After a merge, there may be several to share
+// them.
+fn Stack.overflow_layer(self) -> Size {
+  @layers.find_max_by(layer => (layer.shape.level, -layer.weight))
+    else panic("there's always a layer")
+}
 
-fn Stack.top_level(self) -> Size { @layers.size - 1 }
+fn Stack.top_level(self) -> Size { @layers[@overflow_layer()].shape.level }
 
 fn Stack.spare_bytes(self) -> Int { @settings.max_bytes - @memory_bytes() }
 

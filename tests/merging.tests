@@ -1,0 +1,93 @@
+import growing_filter { Filter, Hasher, Settings }
+import ./helpers { count_seen, cramped, empty, filled, hasher, measured_error_rate, roomy }
+
+test "as many filters as there are shards meet the target once merged, and as they grow on" {
+  shards = each(2, 5)
+  settings = Settings { ..roomy, shards }
+  var filter = empty(settings)
+  for shard in 0..shards {
+    filter.merge(filled(settings, shard * 6000, (shard + 1) * 6000))
+  }
+
+  expect count_seen(filter, 0, shards * 6000) == shards * 6000
+  expect filter.status() == :target_holds
+
+  for n in 100_000..130_000 { _ = filter.add(n) }
+  expect filter.status() == :target_holds and measured_error_rate(filter) <= roomy.error_target
+}
+
+test "merging too many filters is reported" {
+  var filter = empty(roomy)
+  for shard in 0..8 {
+    filter.merge(filled(roomy, shard * 3000, (shard + 1) * 3000))
+  }
+
+  expect filter.status() == :target_missed and measured_error_rate(filter) > roomy.error_target
+  expect count_seen(filter, 0, 24_000) == 24_000
+}
+
+test "small filters merge into one layer" {
+  var filter = empty(roomy)
+  for shard in 0..20 { filter.merge(filled(roomy, shard * 5, (shard + 1) * 5)) }
+  expect filter.save() == filled(roomy, 0, 100).save()
+}
+
+test "merging the same filter again, or an earlier copy, changes nothing" {
+  settings = each(roomy, cramped)
+  other = filled(settings, 5000, 8000)
+  var filter = filled(settings, 0, 2000)
+  filter.merge(other)
+  before = filter.save()
+  filter.merge(other)
+  filter.merge(filled(settings, 0, 1000))
+  expect filter.save() == before
+}
+
+test "the room that a merge brings is used before another layer is opened" {
+  var filter = filled(roomy, 0, 90)
+  filter.merge(filled(roomy, 100, 190))
+  for n in 200..280 { _ = filter.add(n) }
+  expect filter.layer_count() == 2
+}
+
+test "a merge at the ceiling keeps every item, and reports that the target is lost" {
+  (ours, theirs) = each((400, 900), (900, 400), (900, 900))
+  settings = Settings { ..roomy, max_bytes: 2600 }  // Three layers fit, but no twin of any.
+  var filter = filled(settings, 0, ours)
+  filter.merge(filled(settings, ours, ours + theirs))
+  expect count_seen(filter, 0, ours + theirs) == ours + theirs
+  expect filter.memory_bytes() <= settings.max_bytes and filter.status() == :ceiling_reached
+}
+
+test "merging into an empty filter raises the ceiling" {
+  var small = empty(cramped), count = 0
+  while small.status() == :target_holds {
+    _ = small.add(count)
+    count += 1
+  }
+
+  var large = empty(roomy)
+  large.merge(small)
+  expect large.status() == :target_holds and large.save() == filled(roomy, 0, count).save()
+}
+
+fn negated(n: Int) -> u64 { ~u64.wrap(n) }
+
+test "another hash is refused, even under the same name" {
+  other = each(Hasher { ..hasher(), name: "other" }, Hasher { ..hasher(), hash: negated })
+  var filter = empty(roomy)
+  expect filter.merge(Filter.new(other, roomy)) fails :different_hash
+}
+
+test "other settings, and a filter that can't fit, are refused" {
+  var filter = filled(cramped, 0, 50)
+  settings = each(
+    Settings { ..cramped, error_target: 0.02 },
+    Settings { ..cramped, initial_capacity: 99 },
+    Settings { ..cramped, shards: 3 },
+  )
+
+  expect filter.merge(empty(settings)) fails :different_settings
+  expect filter.merge(filled(roomy, 0, 5000)) fails :ceiling_too_low
+  expect filter.save() == filled(cramped, 0, 50).save()
+}
