@@ -16,7 +16,7 @@ pub const full_weight = 64 * 64 * 64 * 64
 // The most that one probe adds to a layer's weight.
 const max_probe_weight = full_weight - 60 * 60 * 60 * 60
 
-// What a Layer takes apart from its words.
+// What a Layer takes apart from its words, rounded up.
 pub const overhead_bytes = 64
 
 pub data Shape {
@@ -39,7 +39,8 @@ pub type Layer { pub readonly shape: Shape, words: List<u64>, pub readonly weigh
 pub Layer is Bytes
 
 pub fn Layer.new(shape: Shape) -> Layer {
-  claim result.shape == shape and result.weight == 0
+  require Int(shape.probe_count) * max_probe_weight <= shape.weight_limit()
+  claim result.shape == shape and result.weight == 0 and not result.is_full()
 
   Layer { shape, words: List.filled(shape.word_count, u64(0)), weight: 0 }
 }

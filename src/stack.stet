@@ -20,6 +20,10 @@ pub type Stack {
 pub Stack is Bytes
 
 pub fn Stack.new(hash_name: Str, settings: Settings) -> Stack fails SettingsError {
+  claim if succeeds {
+    identical(result.settings, settings) and result.keeps_to_shares()
+  }
+
   Stack { hash_name, settings, layers: [Layer(settings.first_shape())] }
 }
 
@@ -47,6 +51,9 @@ pub fn Stack.add(edit self, key: u64) -> Answer {
   claim @records(key) and @remembers(old self)
   claim identical(@settings, old @settings)
 
+  // Only the ceiling can push a layer past its share of the error target.
+  claim if (old self).keeps_to_shares() and not (old self).is_out_of_room() { @keeps_to_shares() }
+
   if @check(key) == :probably_seen { return :probably_seen }
 
   index = @make_room()
@@ -56,12 +63,18 @@ pub fn Stack.add(edit self, key: u64) -> Answer {
 
 // Returns the layer that a new item should go in, and opens it if need be.
 fn Stack.make_room(edit self) -> Size {
-  if @layers.find_last_where(layer => not layer.is_full()) is some(index) { return index }
+  claim result < @layers.size
+  claim if @layers[result].is_full() { (old self).is_out_of_room() }
+
+  if @layer_with_room() is some(index) { return index }
 
   shape = @next_shape() else return @overflow_layer()
   @layers.push(Layer(shape))
   @layers.size - 1
 }
+
+// That's the last layer, unless a merge has brought others that aren't full.
+fn Stack.layer_with_room(self) -> Int? { @layers.find_last_where(layer => not layer.is_full()) }
 
 // Returns none if another layer would break the ceiling.
 fn Stack.next_shape(self) -> Shape? {
@@ -99,7 +112,7 @@ pub fn Stack.error_rate(self) -> F64 {
 
 pub fn Stack.status(self) -> Status {
   claim if result == :target_holds {
-    @error_rate() <= @settings.error_target and every layer in @layers { not layer.is_overfull() }
+    @error_rate() <= @settings.error_target and @keeps_to_shares()
   }
 
   claim if @is_out_of_room() { result == :ceiling_reached }
@@ -108,9 +121,7 @@ pub fn Stack.status(self) -> Status {
   if @error_rate() <= @settings.error_target { :target_holds } else { :target_missed }
 }
 
-fn Stack.is_out_of_room(self) -> Bool {
-  @layers.all(layer => layer.is_full()) and @next_shape() is none
-}
+fn Stack.is_out_of_room(self) -> Bool { @layer_with_room() is none and @next_shape() is none }
 
 pub spec fn Stack.records(self, key: u64) -> Bool {
   any layer in @layers { layer.records(key) }
@@ -121,4 +132,8 @@ pub spec fn Stack.remembers(self, other: Stack) -> Bool {
   every key: u64 {
     if other.records(key) { @records(key) }
   }
+}
+
+pub spec fn Stack.keeps_to_shares(self) -> Bool {
+  every layer in @layers { not layer.is_overfull() }
 }
