@@ -1,0 +1,28 @@
+// Runs ten million items through a filter, which takes it to its ceiling and beyond.
+import growing_filter { Filter, Hasher, Settings }
+
+const count = 10_000_000
+const settings = Settings { error_target: 0.001, max_bytes: 20_000_000 }
+
+fn row_hash(row: Int) -> u64 { u64.wrap(row) }
+
+fn main() {
+  var filter = Filter.new(Hasher { name: "row number", hash: row_hash }, settings)
+  var added = 0, mistakes = 0
+  while added < count and filter.status() == :target_holds {
+    for row in added..added + 1000 { mistakes += Int(filter.add(row) == :probably_seen) }
+    added += 1000
+  }
+
+  if added < 5_000_000 { panic("only {added} items fit under the ceiling") }
+  if F64(mistakes) > F64(added) * settings.error_target { panic("{mistakes} errors in {added}") }
+
+  for row in added..count { _ = filter.add(row) }
+  if filter.status() != :ceiling_reached { panic("the ceiling wasn't reported") }
+  if filter.memory_bytes() > settings.max_bytes { panic("the ceiling was broken") }
+
+  restored = Filter.restore(filter.hasher(), filter.save())
+  for row in 0..count {
+    if restored.check(row) == :definitely_new { panic("row {row} was forgotten") }
+  }
+}
