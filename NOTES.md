@@ -15,3 +15,16 @@
 4. At the ceiling, my items are still accepted, and I'm told that the target no longer holds.
 5. While I'm told that the target holds, new items are mistaken for seen ones no more often than that.
 6. A restored filter is the one that I saved, and a damaged file is refused.
+
+## Other rules
+- The status turns to `:ceiling_reached` as soon as the last layer that fits is full, even though the
+  estimate may stay under the target for a while.
+- The ceiling counts each layer's bits and 64 bytes for its record. It doesn't count the settings, the
+  hasher, or the bytes that `save` returns.
+- A restored filter has the settings that it was saved with. To raise its ceiling, merge it into an
+  empty filter. If a layer was already overfilled, the status stays `:ceiling_reached`.
+- A merge with no room to keep layers side by side combines them, and reports `:ceiling_reached`. It's
+  refused for its size only if even that wouldn't fit, which takes a filter with a higher ceiling.
+- Merging the same filter twice changes nothing the second time. If it has grown in between, it may
+  count as another shard.
+- A target below 2^-64 is refused, since no 64-bit hash could meet it.
