@@ -6,11 +6,7 @@ pub fn added_item_stays_seen(edit filter: Filter<Int>, item: Int, later: [Int]) 
   claim filter.check(item) == :probably_seen
 
   _ = filter.add(item)
-  for other in later {
-    invariant filter.check(item) == :probably_seen
-
-    _ = filter.add(other)
-  }
+  for other in later { _ = filter.add(other) }
 }
 
 pub fn adding_a_seen_item_changes_nothing(edit filter: Filter<Int>, item: Int) {

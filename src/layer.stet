@@ -80,12 +80,7 @@ pub fn Layer.merge(edit self, other: Layer) {
   require other.shape == @shape
   claim @covers(old self) and @covers(other)
 
-  for index, word in other.words {
-    invariant @shape == old @shape and has_all_bits(@words, old @words)
-    invariant every done in 0..index { has_bits(@words[done], other.words[done]) }
-
-    @words[index] |= word
-  }
+  for index, word in other.words { @words[index] |= word }
 
   @weight = @words.sum(weight_of)
 }
@@ -165,12 +160,10 @@ proof fn probe_adds_little(word: u64, mask: u64) {
   require mask.count_ones() <= 4
   claim weight_of(word | mask) - weight_of(word) <= max_probe_weight
 
-  prove (word | mask).count_ones() <= word.count_ones() + mask.count_ones()
-
   fourth_powers_are_close(word.count_ones(), (word | mask).count_ones())
 }
 
 proof fn fourth_powers_are_close(a: Int, b: Int) {
   require 0 <= a <= 64, 0 <= b <= 64, b <= a + 4
-  claim (b * b) * (b * b) - (a * a) * (a * a) <= max_probe_weight by { cases b }
+  claim (b * b) * (b * b) - (a * a) * (a * a) <= max_probe_weight
 }

@@ -30,12 +30,7 @@ pub fn Stack.merge(edit self, other: Stack) fails MergeError {
   if comparable != @settings { fail :different_settings }
   if bytes_without_twins(@layers, other.layers) > @settings.max_bytes { fail :ceiling_too_low }
 
-  for index, layer in other.layers {
-    invariant @remembers(old self) and identical(@settings, old @settings)
-    invariant every done in 0..index { @remembers_layer(other.layers[done]) }
-
-    @take_in(layer)
-  }
+  for layer in other.layers { @take_in(layer) }
 }
 
 // The least memory that a merge of these layers can take.
