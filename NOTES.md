@@ -19,6 +19,8 @@
 ## Other rules
 - The status turns to `:ceiling_reached` as soon as the last layer that fits is full, even though the
   estimate may stay under the target for a while.
+- The status goes by the sum of the layers' error rates, which is a little over the estimate. So after
+  too many merges, it can be `:target_missed` while the estimate is still under the target.
 - The ceiling counts each layer's bits and 64 bytes for its record. It doesn't count the settings, the
   hasher, or the bytes that `save` returns.
 - A restored filter has the settings that it was saved with. To raise its ceiling, merge it into an

@@ -56,8 +56,8 @@ would report your items as new. If strangers choose the items, use a keyed hash 
 - `:target_holds`.
 - `:ceiling_reached`: the filter needed another layer and had no room for it. It still takes items
   and forgets none, but its error rate climbs toward 1.
-- `:target_missed`: the estimate is over the target for another reason. You merged more filters than
-  `shards`, or the target is so strict that equal 64-bit hashes break it.
+- `:target_missed`: the layers' error rates add up to more than the target for another reason. You
+  merged more filters than `shards`, or the target is so strict that equal 64-bit hashes break it.
 
 **Merging** needs the same hasher and settings, apart from `max_bytes`. Full layers are kept side by
 side while they fit, so the result can take the memory and the lookup time of both filters.

@@ -21,8 +21,8 @@ pub type Answer = stack.Answer
 
 // :target_holds, or else why it doesn't:
 // - :ceiling_reached means that the filter needed another layer, and max_bytes left no room for it.
-// - :target_missed means that the estimated error rate is over the target anyway. More filters were
-//   merged than `shards` allowed for, or the target is too strict for so many 64-bit hashes.
+// - :target_missed means that the layers' error rates add up to more than the target anyway. More
+//   filters were merged than `shards` allowed for, or it's too strict for so many 64-bit hashes.
 pub type Status = stack.Status
 
 // The user's hash. It should use all 64 bits, since items with the same hash can't be told apart.
@@ -54,7 +54,7 @@ pub fn Filter.merge(edit self, other: Filter<Item>) fails MergeError {
 pub fn Filter.status(self) -> Status { @stack.status() }
 
 // The chance, from 0 to 1, that a new item would now be mistaken for a seen one.
-pub fn Filter.estimated_error_rate(self) -> F64 { @stack.error_rate() }
+pub fn Filter.estimated_error_rate(self) -> F64 { @stack.error_rate().estimate }
 
 // The memory that the layers take, which is never more than max_bytes.
 pub fn Filter.memory_bytes(self) -> Int {

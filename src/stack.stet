@@ -99,26 +99,40 @@ pub fn Stack.memory_bytes(self) -> Int {
   @layers.sum(layer => layer.shape.memory_bytes())
 }
 
-pub fn Stack.error_rate(self) -> F64 {
-  var rate = 0.0
+pub data ErrorRate {
+  // The rate if the layers' errors are independent. They nearly are, but a key makes related probes
+  // in every layer.
+  estimate: F64,
+  // The sum of the layers' rates, which the true one can't exceed however they're related.
+  at_most: F64,
+}
+
+pub fn Stack.error_rate(self) -> ErrorRate {
+  var estimate = 0.0, at_most = 0.0
   for layer in @layers {
     // However strict a layer is, a new item may have the same hash as one that's in it.
     collisions = layer.estimated_keys() * plan.collision_rate
-    rate += (1.0 - rate) * min(layer.error_rate() + collisions, 1.0)
+    rate = min(layer.error_rate() + collisions, 1.0)
+    estimate += (1.0 - estimate) * rate
+    at_most += rate
   }
 
-  rate
+  ErrorRate { estimate, at_most }
 }
+
+fn ErrorRate.meets(self, target: F64) -> Bool { @estimate <= target and @at_most <= target }
 
 pub fn Stack.status(self) -> Status {
   claim if result == :target_holds {
-    @error_rate() <= @settings.error_target and @keeps_to_shares()
+    @error_rate().estimate <= @settings.error_target
+      and @error_rate().at_most <= @settings.error_target
+      and @keeps_to_shares()
   }
 
   claim if @is_out_of_room() { result == :ceiling_reached }
 
   if @is_out_of_room() or @layers.any(layer => layer.is_overfull()) { return :ceiling_reached }
-  if @error_rate() <= @settings.error_target { :target_holds } else { :target_missed }
+  if @error_rate().meets(@settings.error_target) { :target_holds } else { :target_missed }
 }
 
 fn Stack.is_out_of_room(self) -> Bool { @layer_with_room() is none and @next_shape() is none }

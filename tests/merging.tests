@@ -91,3 +91,27 @@ test "other settings, and a filter that can't fit, are refused" {
   expect filter.merge(filled(roomy, 0, 5000)) fails :ceiling_too_low
   expect filter.save() == filled(cramped, 0, 50).save()
 }
+
+// The estimate takes the layers' errors to be independent. Going by that alone, this filter was
+// said to meet its target of 90% while it mistook more new items than that for seen ones.
+test "the target holds for as long as it's said to, even after too many merges" {
+  settings = Settings { ..roomy, error_target: 0.9, initial_capacity: 1000, shards: 1 }
+  var filter = empty(settings), next = 200_000_000
+  loop {
+    var merged = copy filter
+    merged.merge(filled(settings, next, next + 5200))
+    next += 5200
+    if merged.status() != :target_holds { break }
+    filter = merged
+  }
+
+  loop {
+    var grown = copy filter
+    for n in next..next + 1300 { _ = grown.add(n) }
+    next += 1300
+    if grown.status() != :target_holds { break }
+    filter = grown
+  }
+
+  expect measured_error_rate(filter) <= settings.error_target
+}
