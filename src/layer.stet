@@ -104,11 +104,16 @@ pub fn Layer.is_overfull(self) -> Bool { @weight > @shape.weight_limit() }
 // The chance that the layer has a random key.
 pub fn Layer.error_rate(self) -> F64 { @pass_rate().powi(@shape.probe_count) }
 
-// Roughly how many keys it takes to set this many bits. It's infinite once they're all set.
+// Roughly how many keys it has because they were added, or share probes with one that was. It's
+// infinite once every bit is set.
 pub fn Layer.estimated_keys(self) -> F64 {
-  share_set = @pass_rate().sqrt().sqrt()
+  pass_rate = @pass_rate()
+  share_set = pass_rate.sqrt().sqrt()
   bits_per_key = 4.0 * F64(@shape.probe_count)
-  64.0 * F64(@words.size) / bits_per_key * (1.0 / (1.0 - share_set)).ln()
+  added = 64.0 * F64(@words.size) / bits_per_key * (1.0 / (1.0 - share_set)).ln()
+
+  // A key that's n increments either side of an added one has only n probes of its own to pass.
+  added * (1.0 + pass_rate) / (1.0 - pass_rate)
 }
 
 fn Layer.pass_rate(self) -> F64 { F64(@weight) / F64(full_weight) / F64(@words.size) }

@@ -37,3 +37,23 @@ test "the error rate is the share of other keys that it has" {
   expected = layer.error_rate() * 200_000.0
   expect (F64(mistakes) - expected).abs() <= 4.0 * expected.sqrt()
 }
+
+// These errors are too rare for a sample to find, so this looks where they are.
+test "the estimate counts the keys that share their probes with an added one" {
+  probe_count = each(u8(8), 14)
+  var layer = Layer(Shape { ..shape, word_count: 5000, probe_count }), keys = List<u64>()
+  while not layer.is_full() {
+    keys.push(key_of(keys.size))
+    layer.add(keys[keys.size - 1])
+  }
+
+  var count = 0
+  for key in keys {
+    for steps in -20..=20 {
+      count += Int(layer.has(key +% u64.wrap(steps) *% splitmix.increment))
+    }
+  }
+
+  // The weight overstates the share of bits that are set, since fuller words count for more.
+  expect 1.0 <= layer.estimated_keys() / F64(count) <= 1.1
+}

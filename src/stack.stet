@@ -110,7 +110,7 @@ pub data ErrorRate {
 pub fn Stack.error_rate(self) -> ErrorRate {
   var estimate = 0.0, at_most = 0.0
   for layer in @layers {
-    // However strict a layer is, a new item may have the same hash as one that's in it.
+    // However strict a layer is, a new item may have the same probes as one that's in it.
     collisions = layer.estimated_keys() * plan.collision_rate
     rate = min(layer.error_rate() + collisions, 1.0)
     estimate += (1.0 - estimate) * rate
