@@ -22,7 +22,8 @@
 - The status goes by the sum of the layers' error rates, which is a little over the estimate. So after
   too many merges, it can be `:target_missed` while the estimate is still under the target.
 - The ceiling counts each layer's bits and 64 bytes for its record. It doesn't count the settings, the
-  hasher, or the bytes that `save` returns.
+  hasher, the bytes that `save` returns, a merge's short working lists, or the allocator's rounding,
+  which can be up to 2 MB for a large layer.
 - A restored filter has the settings that it was saved with. To raise its ceiling, merge it into an
   empty filter. If a layer was already overfilled, the status stays `:ceiling_reached`.
 - A merge with no room to keep layers side by side combines them, and reports `:ceiling_reached`. It's

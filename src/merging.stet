@@ -59,7 +59,7 @@ fn Stack.take_in(edit self, layer: Layer) {
     @combine_largest_twins()
   }
 
-  @layers.push(layer)
+  push_exactly(edit @layers, layer)
 }
 
 // Any two full layers cost about as many errors to combine, so this takes those that free the most.
@@ -70,6 +70,7 @@ fn Stack.combine_largest_twins(edit self) {
   (kept, removed) = largest_twins(@layers) else panic("merge checked that it fits without twins")
   layer = @layers.remove(removed)
   @layers[kept].merge(layer)
+  @layers.shrink_to_fit()
 }
 
 fn largest_twins(layers: [Layer]) -> (Size, Size)? {

@@ -69,8 +69,14 @@ fn Stack.make_room(edit self) -> Size {
   if @layer_with_room() is some(index) { return index }
 
   shape = @next_shape() else return @overflow_layer()
-  @layers.push(Layer(shape))
+  push_exactly(edit @layers, Layer(shape))
   @layers.size - 1
+}
+
+// The ceiling only counts the records that are in use, so the list mustn't keep room for more.
+fn push_exactly(edit layers: List<Layer>, take layer: Layer) {
+  layers.reserve_exact(1)
+  layers.push(layer)
 }
 
 // That's the last layer, unless a merge has brought others that aren't full.

@@ -1,0 +1,31 @@
+// Compares the memory that a filter reports with what it asks the heap for.
+import growing_filter { Filter }
+import sim
+import ./helpers { cramped, empty, filled, hasher, roomy }
+
+// The ceiling leaves out the hasher, whose name the filter keeps a copy of.
+const name_bytes = 16
+
+// A layer's record is reported as 64 bytes, and takes at least this many.
+fn is_reported(allocated: Int, filter: Filter<Int>) -> Bool {
+  filter.memory_bytes() - 16 * filter.layer_count()
+    <= allocated
+    <= filter.memory_bytes() + name_bytes
+}
+
+test "a filter allocates the memory that it reports, after every item" {
+  settings = each(roomy, cramped)
+  var filter = empty(settings)
+  var allocated = sim.bytes_allocated(() => { filter = empty(settings) })
+  for n in 0..30_000 {
+    expect is_reported(allocated, filter)
+    allocated += sim.bytes_allocated(() => { _ = filter.add(n) })
+  }
+}
+
+test "a restored filter allocates the memory that it reports" {
+  saved = filled(roomy, 0, each(0, 700, 3000, 30_000)).save()
+  var filter = empty(roomy)
+  allocated = sim.bytes_allocated(() => { filter = Filter.restore(hasher(), saved) })
+  expect is_reported(allocated, filter)
+}
