@@ -7,6 +7,8 @@
 // keeps the sum of n^4 over its words, which is its weight. So it knows its error rate from the
 // bits themselves, and needs no count of items, which a merge would make wrong.
 
+must not panic
+
 import bytes { Bytes }
 import splitmix
 
@@ -14,7 +16,10 @@ import splitmix
 pub const full_weight = 64 * 64 * 64 * 64
 
 // The most that one probe adds to a layer's weight.
-const max_probe_weight = full_weight - 60 * 60 * 60 * 60
+pub const max_probe_weight = full_weight - 60 * 60 * 60 * 60
+
+// That's 2 TiB. The weight of a larger layer might not fit in an Int.
+pub const max_word_count = 1 << 38
 
 // What a Layer takes apart from its words, rounded up.
 pub const overhead_bytes = 64
@@ -30,16 +35,30 @@ pub data Shape {
 
 pub fn Shape.memory_bytes(self) -> Int { 8 * @word_count + overhead_bytes }
 
-pub fn Shape.weight_limit(self) -> Int { @word_count * Int(@mean_weight_limit) }
+// Whether a layer of this shape has weights that fit in an Int.
+pub fn Shape.is_in_range(self) -> Bool {
+  @word_count <= max_word_count and @mean_weight_limit <= full_weight
+}
+
+pub fn Shape.weight_limit(self) -> Int {
+  require @is_in_range()
+
+  @word_count * Int(@mean_weight_limit)
+}
+
+pub fn Shape.has_room_for_an_item(self) -> Bool {
+  @is_in_range() and Int(@probe_count) * max_probe_weight <= @weight_limit()
+}
 
 pub type Layer { pub readonly shape: Shape, words: List<u64>, pub readonly weight: Int }
   where words.size == shape.word_count
+  claim @shape.is_in_range()
   claim @weight == @words.sum(weight_of)
 
 pub Layer is Bytes
 
 pub fn Layer.new(shape: Shape) -> Layer {
-  require Int(shape.probe_count) * max_probe_weight <= shape.weight_limit()
+  require shape.has_room_for_an_item()
   claim result.shape == shape and result.weight == 0 and not result.is_full()
 
   Layer { shape, words: List.filled(shape.word_count, u64(0)), weight: 0 }
@@ -67,6 +86,8 @@ pub fn Layer.add(edit self, key: u64) {
     invariant @weight == @words.sum(weight_of)
     invariant @weight <= old @weight + number * max_probe_weight
 
+    proof weight_is_bounded(@words)
+    prove 0 <= @weight <= full_weight * max_word_count
     probe = Probe.new(key, number, @words.size)
     before = @words[probe.index]
     proof probe_adds_little(before, probe.mask)
@@ -80,9 +101,15 @@ pub fn Layer.merge(edit self, other: Layer) {
   require other.shape == @shape
   claim @covers(old self) and @covers(other)
 
-  for index, word in other.words { @words[index] |= word }
+  var weight = 0
+  for index, word in other.words {
+    invariant weight == @words[..index].sum(weight_of) and 0 <= weight <= index * full_weight
 
-  @weight = @words.sum(weight_of)
+    @words[index] |= word
+    weight += weight_of(@words[index])
+  }
+
+  @weight = weight
 }
 
 // The weight that `merge` would leave.
@@ -138,6 +165,8 @@ fn bit(draw: u64) -> u64 { u64(1) << Int(draw & 63) }
 fn has_bits(word: u64, mask: u64) -> Bool { (word & mask) == mask }
 
 fn weight_of(word: u64) -> Int {
+  claim 0 <= result <= full_weight
+
   ones = word.count_ones()
   (ones * ones) * (ones * ones)
 }
@@ -159,6 +188,12 @@ spec fn passes(words: [u64], key: u64, number: Int) -> Bool {
 
 spec fn has_all_bits(words: [u64], others: [u64]) -> Bool {
   words.size == others.size and every i in 0..words.size { has_bits(words[i], others[i]) }
+}
+
+proof fn weight_is_bounded(words: [u64]) {
+  claim 0 <= words.sum(weight_of) <= full_weight * words.size
+
+  sum_bounds(words, weight_of, 0, full_weight)
 }
 
 proof fn probe_adds_little(word: u64, mask: u64) {

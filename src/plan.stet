@@ -3,9 +3,12 @@
 // Each layer has twice the memory of the one before, and 7/8 of its errors. The first gets 1/8 of
 // the target, so the shares add up to less than the target however many layers there are.
 
-import ./layer { Shape }
+import ./layer { Shape, full_weight, max_probe_weight, max_word_count }
 
 const tightening = 0.875
+
+// Even one word would have outgrown max_word_count after more doublings than this.
+const max_level = 38
 
 // A layer gets enough probes that each may pass at least this often when it's full. That leaves
 // about half of its bits set, which takes the least memory.
@@ -15,7 +18,10 @@ const best_pass_rate = 1.0 / 16.0
 const probes_per_word = 10.0
 
 // A layer with this many words for each probe has room for an item, even in the worst case.
-const spare_words_per_probe = 4.0
+const spare_words_per_probe = 4
+
+// The mean weight that gives so many words that room. It's 9% under what best_pass_rate gives.
+const least_weight_limit = max_probe_weight.ceil_div(spare_words_per_probe)
 
 // Two items have the same 64-bit hash this often, so no filter can do better.
 pub const collision_rate = F64(1).ldexp(-64)
@@ -55,28 +61,53 @@ internal fn Settings.first_shape(self) -> Shape fails SettingsError {
   first
 }
 
-// The settings must have been checked. Returns none for a layer that no list could hold. The
-// ceiling plays no part, so filters with different ceilings have layers of the same shapes.
+// Returns none for a layer that's too large to exist. The ceiling plays no part, so filters with
+// different ceilings have layers of the same shapes.
+//
+// No proof can follow `pow`, so the probes and the limit are held to ranges that leave room for an
+// item. Valid settings never reach their ends, which plan.tests checks against the bare formulas.
 internal fn Settings.shape(self, level: Size) -> Shape? {
-  words_per_probe = F64(@initial_capacity) / probes_per_word + spare_words_per_probe
-  first_words = (words_per_probe * F64(probes_for(@error_share(0)))).ceil()
-  word_count = try first_words.ldexp(level).to_int(1, 1 << 48)
+  claim never panics
+  claim terminates
+  claim (result is not none)
+    == (@first_word_count() is some(first)
+      and level <= max_level
+      and first << level <= max_word_count)
+  claim if result is some(shape) {
+    shape.level == level
+      and shape.has_room_for_an_item()
+      and @first_word_count() is some(first)
+      and shape.word_count == first << level
+  }
+
+  first_words = try @first_word_count()
+  if level > max_level or first_words > max_word_count >> level { return none }
+  word_count = first_words << level
 
   share = @error_share(level)
-  probe_count = probes_for(share)
+  probe_count = probes_for(share, most: u8(min(word_count / spare_words_per_probe, 255)))
   pass_rate = share.pow(1.0 / F64(probe_count))
-  limit = (pass_rate * F64(layer.full_weight)).floor().to_int(0, layer.full_weight)
-    else panic("a layer's share of a checked target is between 0 and 1")
-
+  limit = (pass_rate * F64(full_weight)).to_int_clamped(least_weight_limit, full_weight)
   Shape { level, word_count, probe_count, mean_weight_limit: u32(limit) }
+}
+
+fn Settings.first_word_count(self) -> Int? {
+  words_per_probe = F64(@initial_capacity) / probes_per_word + F64(spare_words_per_probe)
+  probe_count = probes_for(@error_share(0), most: 255)
+  (words_per_probe * F64(probe_count)).ceil().to_int(spare_words_per_probe, max_word_count)
 }
 
 fn Settings.error_share(self, level: Size) -> F64 {
   @error_target / F64(@shards) * (1.0 - tightening) * tightening.powi(level)
 }
 
-fn probes_for(error_share: F64) -> u8 {
-  var count: u8 = 1
-  while best_pass_rate.powi(count) > error_share { count += 1 }
-  count
+fn probes_for(error_share: F64, most: u8) -> u8 {
+  require most >= 1
+  claim 1 <= result <= most
+
+  for count in 1..most {
+    if best_pass_rate.powi(count) <= error_share { return count }
+  }
+
+  most
 }

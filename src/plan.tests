@@ -46,7 +46,7 @@ test "each layer is larger and stricter, and all those of all the shards meet th
     last = next
   }
 
-  expect last.word_count > 1 << 47
+  expect last.word_count > 1 << 37
   expect total * F64(settings.shards) < settings.error_target
 }
 
@@ -55,4 +55,61 @@ test "even the smallest layers have room for an item" {
   for level in 0..3 {
     expect settings.shape(level) is some(shape) and not Layer(shape).is_full()
   }
+}
+
+// The plan as the first version worked it out. A saved filter whose layers have other shapes is
+// refused, so this must never change, or share code with the real one.
+fn first_version_shape(settings: Settings, level: Size) -> Shape? {
+  first_share = settings.error_target / F64(settings.shards) * 0.125
+  first_probes = F64(first_version_probes(first_share))
+  first_words = ((F64(settings.initial_capacity) / 10.0 + 4.0) * first_probes).ceil()
+  word_count = try first_words.ldexp(level).to_int(1, 1 << 38)
+
+  share = first_share * F64(0.875).powi(level)
+  probe_count = first_version_probes(share)
+  limit =
+    (share.pow(1.0 / F64(probe_count)) * 16_777_216.0).to_int() else panic("it isn't a chance")
+  Shape { level, word_count, probe_count, mean_weight_limit: u32(limit) }
+}
+
+fn first_version_probes(share: F64) -> u8 {
+  var count: u8 = 1
+  while F64(0.0625).powi(count) > share { count += 1 }
+  count
+}
+
+fn expect_first_version_shapes(settings: Settings) {
+  for level in 0..=40 {
+    expect settings.shape(level) == first_version_shape(settings, level)
+  }
+}
+
+type Positive = Int where it >= 1
+type Halvings = Int where 1 <= it <= 64
+
+test "any settings give the first version's shapes" (
+  halvings: Halvings,
+  fraction: u32,
+  initial_capacity: Positive,
+  shards: Positive,
+) {
+  error_target = (1.0 + F64(fraction).ldexp(-32)).ldexp(-halvings)
+  expect_first_version_shapes(Settings { ..usual, error_target, initial_capacity, shards })
+}
+
+// These are the nearest to the ranges that `shape` holds its numbers to.
+test "the smallest layers have the first version's shapes, at each step in their probes" {
+  for halvings in 1..=64 {
+    for nudge in [1.0, 1.0 + F64.epsilon(), 1.0 / 0.875, 1.99] {
+      for shards in [1, 2, Int.max_value()] {
+        error_target = nudge.ldexp(-halvings)
+        expect_first_version_shapes(Settings { ..usual, error_target, initial_capacity: 1, shards })
+      }
+    }
+  }
+}
+
+test "a layer whose weight wouldn't fit in an Int is refused" {
+  huge = Settings { ..usual, initial_capacity: 1 << 46, max_bytes: Int.max_value() }
+  expect huge.first_shape() fails :ceiling_too_low
 }
