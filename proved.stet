@@ -1,6 +1,6 @@
 // The package's promises, in terms of the calls that its users make. This file is only here for its
 // proofs, which hold whatever hash the filter was given.
-import ./growing_filter { Filter }
+import ./growing_filter { Filter, Hasher }
 
 pub fn added_item_stays_seen(edit filter: Filter<Int>, item: Int, later: [Int]) {
   claim filter.check(item) == :probably_seen
@@ -23,9 +23,15 @@ pub fn add_answers_as_check_does(edit filter: Filter<Int>, item: Int) -> Bool {
 }
 
 pub fn restoring_gives_what_was_saved(filter: Filter<Int>) -> Filter<Int> {
-  claim if succeeds { identical(result, filter) }
+  claim succeeds and identical(result, filter)
 
   Filter.restore(filter.hasher(), filter.save())
+}
+
+pub fn another_hash_name_is_refused(filter: Filter<Int>, hasher: Hasher<Int>) {
+  claim succeeds == (hasher.name == filter.hasher().name)
+
+  _ = Filter.restore(hasher, filter.save())
 }
 
 pub fn merging_loses_nothing(edit filter: Filter<Int>, other: Filter<Int>, item: Int) {

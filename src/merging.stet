@@ -42,6 +42,7 @@ fn bytes_without_twins(ours: [Layer], theirs: [Layer]) -> Int {
 }
 
 fn Stack.take_in(edit self, layer: Layer) {
+  proved require @settings.shape(layer.shape.level) == layer.shape
   claim @remembers(old self) and @remembers_layer(layer)
   claim identical(@settings, old @settings)
 

@@ -48,9 +48,15 @@ SettingsError is Shown {
   fn text(self) -> Text { @message }
 }
 
+internal fn Settings.is_valid(self) -> Bool {
+  collision_rate <= @error_target < 1.0 and @initial_capacity >= 1 and @shards >= 1
+}
+
 // Checks the settings, and returns the shape of the layer that a filter starts with.
 internal fn Settings.first_shape(self) -> Shape fails SettingsError {
-  claim if succeeds { result.memory_bytes() <= @max_bytes }
+  claim succeeds
+    == (@is_valid() and @shape(0) is some(first) and first.memory_bytes() <= @max_bytes)
+  claim if succeeds { result == @shape(0) and result.memory_bytes() <= @max_bytes }
 
   if not (collision_rate <= @error_target < 1.0) { fail :bad_error_target }
   if @initial_capacity < 1 { fail :bad_initial_capacity }

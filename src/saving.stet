@@ -37,7 +37,6 @@ pub fn restore(saved: [u8], hash_name: Str) -> Stack fails RestoreError {
   if end < tag.size or saved.le32(end) != crc.crc32c(0, saved[..end]) { fail :damaged }
 
   stack = bytes.try_decode<Stack>(saved[tag.size..end]) else fail :damaged
-  if not stack.follows_plan() { fail :damaged }
   if stack.hash_name != hash_name { fail :saved_with_other_hash(stack.hash_name) }
   stack
 }

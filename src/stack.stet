@@ -16,7 +16,10 @@ pub type Stack {
   pub readonly layers: List<Layer>,
 } where layers.size >= 1
   claim @layers.sum(layer => layer.shape.memory_bytes()) <= @settings.max_bytes
+  claim @settings.is_valid()
+  claim every layer in @layers { @settings.shape(layer.shape.level) == layer.shape }
 
+// Reading one tests its claims.
 pub Stack is Bytes
 
 pub fn Stack.new(hash_name: Str, settings: Settings) -> Stack fails SettingsError {
@@ -25,13 +28,6 @@ pub fn Stack.new(hash_name: Str, settings: Settings) -> Stack fails SettingsErro
   }
 
   Stack { hash_name, settings, layers: [Layer(settings.first_shape())] }
-}
-
-// Whether its settings are valid, and give its layers' shapes. One that was read from bytes may
-// not.
-pub fn Stack.follows_plan(self) -> Bool {
-  _ = @settings.first_shape() catch _ { return false }
-  @layers.all(layer => @settings.shape(layer.shape.level) == layer.shape)
 }
 
 pub fn Stack.check(self, key: u64) -> Answer {
