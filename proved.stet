@@ -1,6 +1,14 @@
 // The package's promises, in terms of the calls that its users make. This file is only here for its
 // proofs, which hold whatever hash the filter was given.
-import ./growing_filter { Filter, Hasher }
+import ./growing_filter { Filter, Hasher, Settings }
+
+pub fn a_new_filter_is_empty(hasher: Hasher<Int>, settings: Settings, item: Int) -> Filter<Int> {
+  claim if succeeds {
+    result.check(item) == :definitely_new and result.status() != :ceiling_reached
+  }
+
+  Filter.new(hasher, settings)
+}
 
 pub fn added_item_stays_seen(edit filter: Filter<Int>, item: Int, later: [Int]) {
   claim filter.check(item) == :probably_seen
@@ -20,6 +28,22 @@ pub fn add_answers_as_check_does(edit filter: Filter<Int>, item: Int) -> Bool {
 
   before = filter.check(item)
   filter.add(item) == before
+}
+
+// A filter that gave up early, or never grew, would drop rows that the user had the memory to keep.
+pub fn the_ceiling_is_never_reached_early(edit filter: Filter<Int>, item: Int) {
+  claim if (old filter).status() != :ceiling_reached and filter.status() == :ceiling_reached {
+    3 * filter.memory_bytes() > filter.settings().max_bytes or filter.memory_bytes() > 1 << 40
+  }
+
+  _ = filter.add(item)
+}
+
+// A user who has been told that the target is lost isn't told otherwise by adding more.
+pub fn the_ceiling_stays_reached(edit filter: Filter<Int>, item: Int) {
+  claim if (old filter).status() == :ceiling_reached { filter.status() == :ceiling_reached }
+
+  _ = filter.add(item)
 }
 
 pub fn restoring_gives_what_was_saved(filter: Filter<Int>) -> Filter<Int> {

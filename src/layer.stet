@@ -59,7 +59,10 @@ pub Layer is Bytes
 
 pub fn Layer.new(shape: Shape) -> Layer {
   require shape.has_room_for_an_item()
-  claim result.shape == shape and result.weight == 0 and not result.is_full()
+  claim result.shape == shape and result.weight == 0 and result.has_room()
+  claim if shape.probe_count >= 1 {
+    every key: u64 { not result.records(key) }
+  }
 
   Layer { shape, words: List.filled(shape.word_count, u64(0)), weight: 0 }
 }
@@ -77,14 +80,14 @@ pub fn Layer.has(self, key: u64) -> Bool {
 }
 
 pub fn Layer.add(edit self, key: u64) {
-  claim @records(key) and @covers(old self)
-  claim if not (old self).is_full() { not @is_overfull() }
+  claim @records(key) and @covers(old self) and @weight >= old @weight
+  claim if (old self).has_room() { @keeps_to_share() }
 
   for number in 0..Int(@shape.probe_count) {
     invariant @shape == old @shape and has_all_bits(@words, old @words)
     invariant every done in 0..number { passes(@words, key, done) }
     invariant @weight == @words.sum(weight_of)
-    invariant @weight <= old @weight + number * max_probe_weight
+    invariant old @weight <= @weight <= old @weight + number * max_probe_weight
 
     proof weight_is_bounded(@words)
     prove 0 <= @weight <= full_weight * max_word_count
@@ -123,10 +126,16 @@ pub fn Layer.merged_weight(self, other: Layer) -> Int {
 
 // Whether one more item could take the layer past its share of the error target.
 pub fn Layer.is_full(self) -> Bool {
+  claim result == not @has_room()
+
   @weight + Int(@shape.probe_count) * max_probe_weight > @shape.weight_limit()
 }
 
-pub fn Layer.is_overfull(self) -> Bool { @weight > @shape.weight_limit() }
+pub fn Layer.is_overfull(self) -> Bool {
+  claim result == not @keeps_to_share()
+
+  @weight > @shape.weight_limit()
+}
 
 // The chance that the layer has a random key.
 pub fn Layer.error_rate(self) -> F64 { @pass_rate().powi(@shape.probe_count) }
@@ -151,7 +160,7 @@ data Probe { index: Size, mask: u64 }
 // probes of different keys line up, which a small layer with a strict target can't afford.
 fn Probe.new(key: u64, number: Int, word_count: Size) -> Probe {
   require word_count >= 1
-  claim result.index < word_count and result.mask.count_ones() <= 4
+  claim result.index < word_count and 1 <= result.mask.count_ones() <= 4
 
   draw = splitmix.mix(key +% u64.wrap(number) *% splitmix.increment)
   Probe {
@@ -173,6 +182,17 @@ fn weight_of(word: u64) -> Int {
 
 pub spec fn Layer.records(self, key: u64) -> Bool {
   every number in 0..Int(@shape.probe_count) { passes(@words, key, number) }
+}
+
+pub spec fn Layer.keeps_to_share(self) -> Bool {
+  @weight <= @shape.word_count * @shape.mean_weight_limit
+}
+
+// Whether it would keep to its share even if each of an item's probes took a word from 60 bits
+// to 64.
+pub spec fn Layer.has_room(self) -> Bool {
+  most_added = @shape.probe_count * (Int(64).power(4) - Int(60).power(4))
+  @weight + most_added <= @shape.word_count * @shape.mean_weight_limit
 }
 
 // Whether this layer has the other's shape, and every bit that it has.
@@ -198,12 +218,12 @@ proof fn weight_is_bounded(words: [u64]) {
 
 proof fn probe_adds_little(word: u64, mask: u64) {
   require mask.count_ones() <= 4
-  claim weight_of(word | mask) - weight_of(word) <= max_probe_weight
+  claim 0 <= weight_of(word | mask) - weight_of(word) <= max_probe_weight
 
   fourth_powers_are_close(word.count_ones(), (word | mask).count_ones())
 }
 
 proof fn fourth_powers_are_close(a: Int, b: Int) {
-  require 0 <= a <= 64, 0 <= b <= 64, b <= a + 4
-  claim (b * b) * (b * b) - (a * a) * (a * a) <= max_probe_weight
+  require 0 <= a <= b <= 64, b <= a + 4
+  claim 0 <= (b * b) * (b * b) - (a * a) * (a * a) <= max_probe_weight
 }

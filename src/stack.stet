@@ -23,8 +23,15 @@ pub type Stack {
 pub Stack is Bytes
 
 pub fn Stack.new(hash_name: Str, settings: Settings) -> Stack fails SettingsError {
+  claim succeeds == (settings.first_shape() succeeds)
   claim if succeeds {
-    identical(result.settings, settings) and result.keeps_to_shares()
+    identical(result.settings, settings)
+      and result.keeps_to_shares()
+      and result.has_layer_with_room()
+  }
+
+  claim if succeeds {
+    result.layers.size == 1 and every key: u64 { not result.records(key) }
   }
 
   Stack { hash_name, settings, layers: [Layer(settings.first_shape())] }
@@ -48,7 +55,21 @@ pub fn Stack.add(edit self, key: u64) -> Answer {
   claim identical(@settings, old @settings)
 
   // Only the ceiling can push a layer past its share of the error target.
-  claim if (old self).keeps_to_shares() and not (old self).is_out_of_room() { @keeps_to_shares() }
+  claim if (old self).keeps_to_shares() and not (old self).is_at_ceiling() { @keeps_to_shares() }
+
+  // Adding never undoes that.
+  claim if (old self).is_at_ceiling() { @is_at_ceiling() }
+  claim if not (old self).keeps_to_shares() { not @keeps_to_shares() }
+
+  // It grows exactly when a new item finds every layer full, and one twice the largest would fit.
+  spec grows =
+    result == :definitely_new and not (old self).has_layer_with_room() and (old self).can_double()
+  claim @layers.size == old @layers.size + Int(grows)
+  claim if grows {
+    (old self).is_twice_the_largest(@layers[@layers.size - 1].shape)
+  } else {
+    @size_in_bytes() == (old self).size_in_bytes()
+  }
 
   if @check(key) == :probably_seen { return :probably_seen }
 
@@ -60,7 +81,16 @@ pub fn Stack.add(edit self, key: u64) -> Answer {
 // Returns the layer that a new item should go in, and opens it if need be.
 fn Stack.make_room(edit self) -> Size {
   claim result < @layers.size
-  claim if @layers[result].is_full() { (old self).is_out_of_room() }
+  claim @layers[result].has_room() == not (old self).is_at_ceiling()
+  claim if not (old self).has_layer_with_room() and (old self).can_double() {
+    result == old @layers.size
+      and @layers.size == result + 1
+      and identical(@layers[..result], old @layers)
+      and (old self).is_twice_the_largest(@layers[result].shape)
+      and @layers[result].keeps_to_share()
+  } else {
+    identical(self, old self)
+  }
 
   if @layer_with_room() is some(index) { return index }
 
@@ -80,6 +110,9 @@ fn Stack.layer_with_room(self) -> Int? { @layers.find_last_where(layer => not la
 
 // Returns none if another layer would break the ceiling.
 fn Stack.next_shape(self) -> Shape? {
+  claim (result is not none) == @can_double()
+  claim if result is some(shape) { @is_twice_the_largest(shape) }
+
   shape = try @settings.shape(@top_level() + 1)
   if shape.memory_bytes() <= @spare_bytes() { shape } else { none }
 }
@@ -87,8 +120,10 @@ fn Stack.next_shape(self) -> Shape? {
 // Extra items do the least harm in the largest layer. After a merge, there may be several to share
 // them.
 fn Stack.overflow_layer(self) -> Size {
-  @layers.find_max_by(layer => (layer.shape.level, -layer.weight))
-    else panic("there's always a layer")
+  claim result < @layers.size
+  claim every layer in @layers { layer.shape.level <= @layers[result].shape.level }
+
+  @layers.find_max_by(layer => (layer.shape.level, -layer.weight)) else never
 }
 
 fn Stack.top_level(self) -> Size { @layers[@overflow_layer()].shape.level }
@@ -96,7 +131,7 @@ fn Stack.top_level(self) -> Size { @layers[@overflow_layer()].shape.level }
 fn Stack.spare_bytes(self) -> Int { @settings.max_bytes - @memory_bytes() }
 
 pub fn Stack.memory_bytes(self) -> Int {
-  claim result <= @settings.max_bytes
+  claim result == @size_in_bytes() and result <= @settings.max_bytes
 
   @layers.sum(layer => layer.shape.memory_bytes())
 }
@@ -125,13 +160,12 @@ pub fn Stack.error_rate(self) -> ErrorRate {
 fn ErrorRate.meets(self, target: F64) -> Bool { @estimate <= target and @at_most <= target }
 
 pub fn Stack.status(self) -> Status {
-  claim if result == :target_holds {
-    @error_rate().estimate <= @settings.error_target
-      and @error_rate().at_most <= @settings.error_target
-      and @keeps_to_shares()
+  claim (result == :ceiling_reached) == (@is_at_ceiling() or not @keeps_to_shares())
+  claim if result != :ceiling_reached {
+    (result == :target_holds)
+      == (@error_rate().estimate <= @settings.error_target
+        and @error_rate().at_most <= @settings.error_target)
   }
-
-  claim if @is_out_of_room() { result == :ceiling_reached }
 
   if @is_out_of_room() or @layers.any(layer => layer.is_overfull()) { return :ceiling_reached }
   if @error_rate().meets(@settings.error_target) { :target_holds } else { :target_missed }
@@ -151,5 +185,30 @@ pub spec fn Stack.remembers(self, other: Stack) -> Bool {
 }
 
 pub spec fn Stack.keeps_to_shares(self) -> Bool {
-  every layer in @layers { not layer.is_overfull() }
+  every layer in @layers { layer.keeps_to_share() }
+}
+
+// The rest say when a filter should grow. They use none of the code that decides it.
+
+pub spec fn Stack.is_at_ceiling(self) -> Bool { not @has_layer_with_room() and not @can_double() }
+
+pub spec fn Stack.has_layer_with_room(self) -> Bool {
+  any layer in @layers { layer.has_room() }
+}
+
+// Whether a layer with twice the words of any that it has would fit, and be no more than 2 TiB.
+pub spec fn Stack.can_double(self) -> Bool {
+  every layer in @layers {
+    2 * layer.shape.word_count <= 1 << 38
+      and @size_in_bytes() + 16 * layer.shape.word_count + 64 <= @settings.max_bytes
+  }
+}
+
+pub spec fn Stack.is_twice_the_largest(self, shape: Shape) -> Bool {
+  (any layer in @layers { shape.word_count == 2 * layer.shape.word_count })
+    and every layer in @layers { shape.word_count >= 2 * layer.shape.word_count }
+}
+
+pub spec fn Stack.size_in_bytes(self) -> Int {
+  @layers.sum(layer => 8 * layer.shape.word_count + 64)
 }
