@@ -5,6 +5,10 @@
 
 pub module
 
+// These cover the whole package, but not the user's hash.
+must not panic
+must terminate
+
 import splitmix
 import ./src/plan
 import ./src/saving

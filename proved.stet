@@ -66,3 +66,21 @@ pub fn merging_loses_nothing(edit filter: Filter<Int>, other: Filter<Int>, item:
 
   filter.merge(other)
 }
+
+pub fn merging_with_room_to_spare(edit filter: Filter<Int>, other: Filter<Int>) {
+  spec settings = (old filter).settings()
+  spec ours = (old filter).hasher()
+  spec theirs = other.hasher()
+  spec is_alike = theirs.hash == ours.hash
+    and theirs.name == ours.name
+    and other.settings().has_same_plan(settings)
+  spec both = (old filter).memory_bytes() + other.memory_bytes()
+  claim if not is_alike { fails } else if both <= settings.max_bytes { succeeds }
+
+  spec had_room = (old filter).status() != :ceiling_reached and other.status() != :ceiling_reached
+  claim if had_room and 3 * both <= settings.max_bytes and both <= 1 << 40 {
+    filter.status() != :ceiling_reached
+  }
+
+  filter.merge(other)
+}

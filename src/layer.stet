@@ -7,8 +7,6 @@
 // keeps the sum of n^4 over its words, which is its weight. So it knows its error rate from the
 // bits themselves, and needs no count of items, which a merge would make wrong.
 
-must not panic
-
 import bytes { Bytes }
 import splitmix
 
@@ -102,11 +100,13 @@ pub fn Layer.add(edit self, key: u64) {
 // Sets every bit that the other layer has.
 pub fn Layer.merge(edit self, other: Layer) {
   require other.shape == @shape
-  claim @covers(old self) and @covers(other)
+  claim @covers(old self) and @covers(other) and @weight == (old self).weight_with(other)
 
   var weight = 0
   for index, word in other.words {
     invariant weight == @words[..index].sum(weight_of) and 0 <= weight <= index * full_weight
+    invariant weight == joint_weight(old @words, other.words, index)
+    invariant @words[index..] == (old @words)[index..]
 
     @words[index] |= word
     weight += weight_of(@words[index])
@@ -118,9 +118,16 @@ pub fn Layer.merge(edit self, other: Layer) {
 // The weight that `merge` would leave.
 pub fn Layer.merged_weight(self, other: Layer) -> Int {
   require other.shape == @shape
+  claim result == @weight_with(other) and 0 <= result <= full_weight * max_word_count
 
   var weight = 0
-  for index, word in other.words { weight += weight_of(@words[index] | word) }
+  for index, word in other.words {
+    invariant weight == joint_weight(@words, other.words, index)
+      and 0 <= weight <= index * full_weight
+
+    weight += weight_of(@words[index] | word)
+  }
+
   weight
 }
 
@@ -198,6 +205,18 @@ pub spec fn Layer.has_room(self) -> Bool {
 // Whether this layer has the other's shape, and every bit that it has.
 pub spec fn Layer.covers(self, other: Layer) -> Bool {
   @shape == other.shape and has_all_bits(@words, other.words)
+}
+
+// The weight of a layer that has the bits of both.
+pub spec fn Layer.weight_with(self, other: Layer) -> Int {
+  joint_weight(@words, other.words, @words.size)
+}
+
+spec fn joint_weight(words: [u64], others: [u64], count: Int) -> Int {
+  decreases count
+
+  if not (1 <= count <= min(words.size, others.size)) { return 0 }
+  joint_weight(words, others, count - 1) + weight_of(words[count - 1] | others[count - 1])
 }
 
 spec fn passes(words: [u64], key: u64, number: Int) -> Bool {

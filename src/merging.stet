@@ -25,26 +25,67 @@ pub fn Stack.merge(edit self, other: Stack) fails MergeError {
 
   claim identical(@settings, old @settings)
 
+  spec is_alike = other.hash_name == old @hash_name and other.settings.has_same_plan(old @settings)
+  spec has_room_for_both =
+    (old self).size_in_bytes() + other.size_in_bytes() <= old @settings.max_bytes
+  claim if not is_alike { fails } else if has_room_for_both { succeeds }
+  claim @size_in_bytes() <= (old self).size_in_bytes() + other.size_in_bytes()
+
+  // Only the ceiling can push a layer past its share of the error target.
+  claim if has_room_for_both and (old self).keeps_to_shares() and other.keeps_to_shares() {
+    @keeps_to_shares()
+  }
+
   if other.hash_name != @hash_name { fail :different_hash }
   comparable = Settings { ..other.settings, max_bytes: @settings.max_bytes }
   if comparable != @settings { fail :different_settings }
-  if bytes_without_twins(@layers, other.layers) > @settings.max_bytes { fail :ceiling_too_low }
 
-  for layer in other.layers { @take_in(layer) }
+  // A layer of each shape is the least memory that the merge can take.
+  shapes = distinct_shapes(@layers, other.layers)
+  proof distinct_shapes_take_least(shapes, shapes_of(@layers) + shapes_of(other.layers))
+  if shapes.sum(shape => i128(shape.memory_bytes())) > @settings.max_bytes { fail :ceiling_too_low }
+
+  for done, layer in other.layers {
+    invariant @remembers(old self) and identical(@settings, old @settings)
+    invariant every earlier in other.layers[..done] { @remembers_layer(earlier) }
+    invariant @has_shapes_in(shapes)
+    invariant @size_in_bytes()
+      <= (old self).size_in_bytes() + bytes_of(shapes_of(other.layers[..done]))
+    invariant if has_room_for_both and (old self).keeps_to_shares() and other.keeps_to_shares() {
+      @keeps_to_shares()
+    }
+
+    @take_in(layer, proof_only(shapes))
+  }
 }
 
-// The least memory that a merge of these layers can take.
-fn bytes_without_twins(ours: [Layer], theirs: [Layer]) -> Int {
+fn distinct_shapes(ours: [Layer], theirs: [Layer]) -> List<Shape> {
+  claim are_distinct(result)
+  claim every layer in ours { result.has(layer.shape) }
+  claim every layer in theirs { result.has(layer.shape) }
+  claim every shape in result { shapes_of(ours).has(shape) or shapes_of(theirs).has(shape) }
+
   var shapes = List<Shape>()
   for layer in ours { shapes.push_unique(layer.shape) }
   for layer in theirs { shapes.push_unique(layer.shape) }
-  shapes.sum(shape => shape.memory_bytes())
+  shapes
 }
 
-fn Stack.take_in(edit self, layer: Layer) {
+// `shapes` has every shape in the merge, and a layer of each is known to fit.
+fn Stack.take_in(edit self, layer: Layer, shapes: ProofOnly<List<Shape>>) {
   proved require @settings.shape(layer.shape.level) == layer.shape
+  proved require @has_shapes_in(shapes) and shapes.has(layer.shape)
+  proved require bytes_of(shapes) <= @settings.max_bytes
   claim @remembers(old self) and @remembers_layer(layer)
-  claim identical(@settings, old @settings)
+  claim identical(@settings, old @settings) and @has_shapes_in(shapes)
+
+  spec side_by_side = (old self).size_in_bytes() + bytes_of([layer.shape])
+  claim @size_in_bytes() <= side_by_side
+  claim if side_by_side <= @settings.max_bytes
+      and (old self).keeps_to_shares()
+      and layer.keeps_to_share() {
+    @keeps_to_shares()
+  }
 
   needed = layer.shape.memory_bytes()
   if best_twin(@layers, layer) is some(twin) and (twin.is_harmless or needed > @spare_bytes()) {
@@ -55,7 +96,14 @@ fn Stack.take_in(edit self, layer: Layer) {
   // Room is made before the copy, so that the ceiling holds during the merge too.
   while needed > @spare_bytes() {
     invariant @remembers(old self) and identical(@settings, old @settings)
+    invariant @has_shapes_in(shapes) and @size_in_bytes() <= (old self).size_in_bytes()
+    invariant if side_by_side <= @settings.max_bytes { identical(self, old self) }
+    invariant if side_by_side > @settings.max_bytes { not shapes_of(@layers).has(layer.shape) }
     decreases @layers.size
+
+    prove not are_distinct(shapes_of(@layers)) by {
+      distinct_shapes_take_least(shapes_of(@layers) + [layer.shape], shapes)
+    }
 
     @combine_largest_twins()
   }
@@ -65,20 +113,30 @@ fn Stack.take_in(edit self, layer: Layer) {
 
 // Any two full layers cost about as many errors to combine, so this takes those that free the most.
 fn Stack.combine_largest_twins(edit self) {
-  claim @remembers(old self) and @layers.size < old @layers.size
-  claim identical(@settings, old @settings)
+  proved require not are_distinct(shapes_of(@layers))
+  claim @layers.size < old @layers.size
+  claim @remembers(old self)
+  claim identical(@settings, old @settings) and @size_in_bytes() <= (old self).size_in_bytes()
+  claim @has_shapes_in(shapes_of(old @layers))
 
-  (kept, removed) = largest_twins(@layers) else panic("merge checked that it fits without twins")
+  (kept, removed) = largest_twins(@layers) else never
   layer = @layers.remove(removed)
   @layers[kept].merge(layer)
   @layers.shrink_to_fit()
 }
 
 fn largest_twins(layers: [Layer]) -> (Size, Size)? {
-  claim if result is some((first, second)) { first < second }
+  claim (result is none) == are_distinct(shapes_of(layers))
+  claim if result is some((first, second)) {
+    first < second < layers.size and layers[first].shape == layers[second].shape
+  }
 
   var found: (Size, Size)? = none, found_level = -1
   for second, layer in layers {
+    invariant if found is none {
+      found_level == -1 and are_distinct(shapes_of(layers[..second]))
+    }
+
     first = layers[..second].find_where(other => other.shape == layer.shape) else continue
     if layer.shape.level > found_level {
       found = (first, second)
@@ -93,8 +151,14 @@ data Twin { index: Size, is_harmless: Bool, added_weight: Int }
 
 // Prefers the twin that would change least, so that merging the same filter again changes nothing.
 fn best_twin(layers: [Layer], incoming: Layer) -> Twin? {
+  claim (result is not none) == shapes_of(layers).has(incoming.shape)
+  claim if result is some(twin) { is_sound(twin, layers, incoming) }
+
   var twins = List<Twin>()
   for index, layer in layers {
+    invariant twins.is_empty() == not shapes_of(layers[..index]).has(incoming.shape)
+    invariant every twin in twins { is_sound(twin, layers, incoming) }
+
     if layer.shape != incoming.shape { continue }
 
     // If one has all of the other's bits, combining them adds no errors, however full it is.
@@ -111,4 +175,40 @@ spec fn Stack.remembers_layer(self, layer: Layer) -> Bool {
   every key: u64 {
     if layer.records(key) { @records(key) }
   }
+}
+
+// Whether it's a twin, and is only called harmless if it would leave no new layer past its share.
+spec fn is_sound(twin: Twin, layers: [Layer], incoming: Layer) -> Bool {
+  layer = layers.get(twin.index) else return false
+  if layer.shape != incoming.shape { return false }
+  if not (twin.is_harmless and layer.keeps_to_share() and incoming.keeps_to_share()) { return true }
+  layer.weight_with(incoming) <= layer.shape.word_count * layer.shape.mean_weight_limit
+}
+
+spec fn Stack.has_shapes_in(self, shapes: [Shape]) -> Bool {
+  every layer in @layers { shapes.has(layer.shape) }
+}
+
+spec fn shapes_of(layers: [Layer]) -> [Shape] { layers.map(layer => layer.shape) }
+
+spec fn bytes_of(shapes: [Shape]) -> Int { shapes.sum(shape => 8 * shape.word_count + 64) }
+
+spec fn are_distinct(shapes: [Shape]) -> Bool {
+  every second in 0..shapes.size {
+    every first in 0..second { shapes[first] != shapes[second] }
+  }
+}
+
+// No list that has all of these shapes takes less memory than one of each does.
+proof fn distinct_shapes_take_least(shapes: [Shape], all: [Shape]) {
+  claim if are_distinct(shapes) and every shape in shapes { all.has(shape) } {
+    bytes_of(shapes) <= bytes_of(all)
+  }
+
+  decreases shapes.size
+
+  last = shapes.last() else return
+  at = all.find(last) else return
+  distinct_shapes_take_least(shapes[..shapes.size - 1], all.without(at))
+  sum_without(all, at, shape => 8 * shape.word_count + 64)
 }

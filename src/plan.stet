@@ -117,3 +117,10 @@ fn probes_for(error_share: F64, most: u8) -> u8 {
 
   most
 }
+
+// Whether they differ in nothing but their ceilings.
+pub spec fn Settings.has_same_plan(self, other: Settings) -> Bool {
+  @error_target == other.error_target
+    and @initial_capacity == other.initial_capacity
+    and @shards == other.shards
+}

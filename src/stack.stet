@@ -133,7 +133,7 @@ fn Stack.spare_bytes(self) -> Int { @settings.max_bytes - @memory_bytes() }
 pub fn Stack.memory_bytes(self) -> Int {
   claim result == @size_in_bytes() and result <= @settings.max_bytes
 
-  @layers.sum(layer => layer.shape.memory_bytes())
+  Int(@layers.sum(layer => i128(layer.shape.memory_bytes())))
 }
 
 pub data ErrorRate {

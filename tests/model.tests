@@ -29,6 +29,9 @@ test "filters agree with exact sets" (ceilings: [Ceiling; 3], steps: List<Step>)
         }
 
         sets[into] = sets[into].union(sets[from])
+        merged = filters[into].save()
+        filters[into].merge(other)
+        expect filters[into].save() == merged
       }
       :save_and_restore(which) => filters[which] = Filter.restore(hasher(), filters[which].save())
     }
