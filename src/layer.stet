@@ -7,6 +7,8 @@
 // keeps the sum of n^4 over its words, which is its weight. So it knows its error rate from the
 // bits themselves, and needs no count of items, which a merge would make wrong.
 
+part odds
+
 import bytes { Bytes }
 import splitmix
 
@@ -170,10 +172,11 @@ fn Probe.new(key: u64, number: Int, word_count: Size) -> Probe {
   claim result.index < word_count and 1 <= result.mask.count_ones() <= 4
 
   draw = splitmix.mix(key +% u64.wrap(number) *% splitmix.increment)
-  Probe {
-    index: Int(draw.mul_high(u64(word_count))),
-    mask: bit(draw) | bit(draw >> 6) | bit(draw >> 12) | bit(draw >> 18),
-  }
+  Probe { index: Int(draw.mul_high(u64(word_count))), mask: mask_of(draw) }
+}
+
+fn mask_of(draw: u64) -> u64 {
+  bit(draw) | bit(draw >> 6) | bit(draw >> 12) | bit(draw >> 18)
 }
 
 fn bit(draw: u64) -> u64 { u64(1) << Int(draw & 63) }
