@@ -40,3 +40,22 @@ test "any settings are refused or work" (settings: Settings, max_bytes: u16, ite
   expect items.all(item => filter.check(item) == :probably_seen)
   expect filter.memory_bytes() <= max_bytes
 }
+
+test "the first layer holds about its initial capacity" {
+  error_target = each(0.5, 0.01, 0.001, 1e-9)
+  var filter = empty(Settings { ..roomy, error_target, initial_capacity: 2000 }), count = 0
+  while filter.layer_count() == 1 {
+    _ = filter.add(count)
+    count += 1
+  }
+
+  expect 2000 <= count <= 4000
+}
+
+test "at a target of 0.001, an item takes 3 to 7 bytes once a few layers have filled" {
+  var filter = filled(Settings { ..roomy, error_target: 0.001, initial_capacity: 1000 }, 0, 20_000)
+  for count in 20_000..100_000 {
+    expect 3 <= (F64(filter.memory_bytes()) / F64(count)).round() <= 7
+    _ = filter.add(count)
+  }
+}
