@@ -84,13 +84,9 @@ pub fn Layer.add(edit self, key: u64) {
   claim if (old self).has_room() { @keeps_to_share() }
 
   for number in 0..Int(@shape.probe_count) {
-    invariant @shape == old @shape and has_all_bits(@words, old @words)
     invariant every done in 0..number { passes(@words, key, done) }
-    invariant @weight == @words.sum(weight_of)
     invariant old @weight <= @weight <= old @weight + number * max_probe_weight
 
-    proof weight_is_bounded(@words)
-    prove 0 <= @weight <= full_weight * max_word_count
     probe = Probe.new(key, number, @words.size)
     before = @words[probe.index]
     proof probe_adds_little(before, probe.mask)
@@ -106,10 +102,6 @@ pub fn Layer.merge(edit self, other: Layer) {
 
   var weight = 0
   for index, word in other.words {
-    invariant weight == @words[..index].sum(weight_of) and 0 <= weight <= index * full_weight
-    invariant weight == joint_weight(old @words, other.words, index)
-    invariant @words[index..] == (old @words)[index..]
-
     @words[index] |= word
     weight += weight_of(@words[index])
   }
@@ -123,12 +115,7 @@ pub fn Layer.merged_weight(self, other: Layer) -> Int {
   claim result == @weight_with(other) and 0 <= result <= full_weight * max_word_count
 
   var weight = 0
-  for index, word in other.words {
-    invariant weight == joint_weight(@words, other.words, index)
-      and 0 <= weight <= index * full_weight
-
-    weight += weight_of(@words[index] | word)
-  }
+  for index, word in other.words { weight += weight_of(@words[index] | word) }
 
   weight
 }
@@ -230,12 +217,6 @@ spec fn passes(words: [u64], key: u64, number: Int) -> Bool {
 
 spec fn has_all_bits(words: [u64], others: [u64]) -> Bool {
   words.size == others.size and every i in 0..words.size { has_bits(words[i], others[i]) }
-}
-
-proof fn weight_is_bounded(words: [u64]) {
-  claim 0 <= words.sum(weight_of) <= full_weight * words.size
-
-  sum_bounds(words, weight_of, 0, full_weight)
 }
 
 proof fn probe_adds_little(word: u64, mask: u64) {

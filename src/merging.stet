@@ -46,14 +46,11 @@ pub fn Stack.merge(edit self, other: Stack) fails MergeError {
   if shapes.sum(shape => i128(shape.memory_bytes())) > @settings.max_bytes { fail :ceiling_too_low }
 
   for done, layer in other.layers {
-    invariant @remembers(old self) and identical(@settings, old @settings)
-    invariant every earlier in other.layers[..done] { @remembers_layer(earlier) }
+    // No new shape appears, so combining twins can always make room for the next layer.
     invariant @has_shapes_in(shapes)
+    invariant every earlier in other.layers[..done] { @remembers_layer(earlier) }
     invariant @size_in_bytes()
       <= (old self).size_in_bytes() + bytes_of(shapes_of(other.layers[..done]))
-    invariant if has_room_for_both and (old self).keeps_to_shares() and other.keeps_to_shares() {
-      @keeps_to_shares()
-    }
 
     @take_in(layer, proof_only(shapes))
   }
@@ -95,9 +92,7 @@ fn Stack.take_in(edit self, layer: Layer, shapes: ProofOnly<List<Shape>>) {
 
   // Room is made before the copy, so that the ceiling holds during the merge too.
   while needed > @spare_bytes() {
-    invariant @remembers(old self) and identical(@settings, old @settings)
     invariant @has_shapes_in(shapes) and @size_in_bytes() <= (old self).size_in_bytes()
-    invariant if side_by_side <= @settings.max_bytes { identical(self, old self) }
     invariant if side_by_side > @settings.max_bytes { not shapes_of(@layers).has(layer.shape) }
     decreases @layers.size
 
@@ -210,5 +205,4 @@ proof fn distinct_shapes_take_least(shapes: [Shape], all: [Shape]) {
   last = shapes.last() else return
   at = all.find(last) else return
   distinct_shapes_take_least(shapes[..shapes.size - 1], all.without(at))
-  sum_without(all, at, shape => 8 * shape.word_count + 64)
 }

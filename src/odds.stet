@@ -10,8 +10,6 @@ pub proof fn weight_counts_passing_probes(layer: Layer) {
   prove every word in layer.words { passing_draws(word, 1 << 24) == weight_of(word) } by {
     all_draws(word)
   }
-
-  sum_same(layer.words, word => passing_draws(word, 1 << 24), weight_of)
 }
 
 // How many of the first `count` draws give a mask that the word has.
@@ -49,10 +47,7 @@ spec fn ones_below(word: u64, place: Int) -> Int {
 
 proof fn next_place(word: u64, place: Int) {
   require 0 <= place < 64
-  claim ones_below(word, place + 1)
-      == ones_below(word, place) + Int(((word >> place) & 1) == 1) by {
-    cases place
-  }
+  claim ones_below(word, place + 1) == ones_below(word, place) + Int(((word >> place) & 1) == 1)
 }
 
 proof fn one_row(word: u64, row: Int, place: Int, digits: Int) {
@@ -65,7 +60,6 @@ proof fn one_row(word: u64, row: Int, place: Int, digits: Int) {
   if place == 0 { return }
   one_row(word, row, place - 1, digits)
   next_place(word, place - 1)
-  prove (64 * row + place - 1) % 64 == place - 1 and (64 * row + place - 1) / 64 == row
 }
 
 proof fn one_more_digit(word: u64, rows: Int, digits: Int) {
@@ -81,9 +75,7 @@ proof fn one_more_digit(word: u64, rows: Int, digits: Int) {
 
 proof fn mask_picks_four_bits(word: u64, draw: u64) {
   require draw < 1 << 24
-  claim has_bits(word, mask_of(draw)) == picks_set_bits(word, Int(draw), 4) by {
-    unfold picks_set_bits(word, Int(draw), 4) 5
-  }
+  claim has_bits(word, mask_of(draw)) == picks_set_bits(word, Int(draw), 4)
 }
 
 proof fn draws_are_picks(word: u64, count: Int) {
