@@ -14,7 +14,8 @@
 3. My filter never takes more memory than its ceiling.
 4. At the ceiling, my items are still accepted, and I'm told that the target no longer holds.
 5. While I'm told that the target holds, new items are mistaken for seen ones no more often than that.
-6. A restored filter is the one that I saved, and a damaged file is refused.
+6. A filter that I saved can be restored, and is the same one. A damaged file is refused.
+7. My filter grows when it's full and has room to, and no call panics.
 
 ## Other rules
 - The status turns to `:ceiling_reached` as soon as the last layer that fits is full, even though the
@@ -31,3 +32,5 @@
 - Merging the same filter twice changes nothing the second time. If it has grown in between, it may
   count as another shard.
 - A target below 2^-64 is refused, since no 64-bit hash could meet it.
+- No layer is larger than 2 TiB. A filter that needs one reports `:ceiling_reached`, and settings whose
+  first layer would be larger are refused with `:ceiling_too_low`.

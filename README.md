@@ -68,21 +68,46 @@ million items in 0.06 s and 4 MB, and 30 million in 9 s and 132 MB.
 
 ## What's proved
 These are checked for filters of Int with any hash (proved.stet), and for the layers that every
-filter is made of. They're about calls that return, and don't rule out a panic.
-- An added item is never reported as new, whatever is added or merged in later.
-- Merging filters with the same hasher keeps every item of both, and a refused merge changes nothing.
+filter is made of. They suppose that your hash returns, and that memory doesn't run out.
+- No call panics or loops forever, whatever the settings, items or saved bytes, so `add` never
+  refuses an item. To carry that into your program, put `claim never panics` on your own function.
+- A new filter has no items. An added item is never reported as new, whatever is added or merged
+  later.
 - `add` answers as `check` would have, and adding an item that's reported as seen changes nothing.
-- The memory that a filter reports for its layers is never over its ceiling.
-- Adding takes a layer past its limit only when all are full and no other can be opened. The status
-  is then `:ceiling_reached`.
-- The status is `:target_holds` only if no layer is past its limit and the estimate meets the target.
-- If a saved filter is restored successfully with its hasher, it's exactly the one that was saved.
+- The memory that a filter reports is 8 bytes for each word of bits and 64 for each layer, and is
+  never over its ceiling.
+- `add` opens a layer exactly when a new item finds them all full, and one that's twice the largest
+  would fit under the ceiling and within 2 TiB. It takes a layer past its limit only when all are
+  full and no other fits.
+- The status is `:ceiling_reached` exactly when all are full and no other fits, or one is past its
+  limit. Adding never clears it, and never causes it while the filter takes at most a third of its
+  ceiling and at most 1 TiB.
+- Otherwise it's `:target_holds` exactly when the estimate, and the sum of the rates worked out for
+  the layers, both meet the target. Working out those rates is only tested, but the count that they
+  start from is proved: how many of the possible probes a layer's bits would let through.
+- A merge is refused if the hashers differ, or any setting but `max_bytes` does. A refused merge
+  changes nothing, and merging filters with the same hasher keeps every item of both.
+- If the ceiling has room for both, a merge of matching filters succeeds, and leaves no layer past
+  its limit unless one of them already had such a layer.
+- What `save` returns is always restored by its hasher, as exactly the filter that was saved, and is
+  refused by a hasher with another name.
 
 ## What's only tested
-- That new items are reported as new as often as the target asks: that the layers' limits add up to
-  less than the target, and that the estimate matches the errors made. This assumes a good hash.
-- That a layer is opened whenever it fits, and that a healthy filter's status is `:target_holds`.
-- That sound files and matching filters are accepted, and that others are refused.
+- **The error target itself,** which needs a good hash and floats that no proof here follows. Tests
+  check that the layers' limits add up to less than the target, and that the planned number of
+  shards leaves the status at `:target_holds`. test/error_target.stet counts real errors at targets
+  from 0.9 to 10^-9, in full, merged and overfilled filters. Its samples can't see a rate below
+  about 10^-6.
+- **The estimate.** It's within 3% of those counts, beyond sampling error. It can be too high if
+  merged filters had many of the same items, since it counts their shared errors twice.
+- **Real memory.** Growing and restoring allocate no more than the reported figure and the hasher's
+  name. On Linux, test/real_memory.stet also holds a process's peak to within 10 MB of it, merges
+  included, with up to 280 MB of filters.
+- **Each layer's limit and number of probes, and the first one's size.** They're compared with the
+  first version's formulas, so that saved filters stay readable. The proofs rely on ranges that the
+  code holds these numbers to, and that valid settings stay inside those is only tested.
+- That a damaged file is refused, which merges are accepted without room for both filters, and that
+  merging the same filter again changes nothing.
 
-Settings, and a saved file's checksum and layer sizes, are checked at run time. So is the rule that
-a new layer has room for an item. The reported memory was compared with a process's by hand.
+Settings are checked at run time. So are a saved file's checksum, and that its layers have the right
+shapes and weights, and fit under its ceiling.

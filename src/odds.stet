@@ -20,6 +20,9 @@ spec fn passing_draws(word: u64, count: Int) -> Int {
   passing_draws(word, count - 1) + Int(has_bits(word, mask_of(u64(count - 1))))
 }
 
+// A draw is four digits in base 64, each of which picks a bit. The rest of this file shows that
+// each digit multiplies the number of good picks by the number of bits that the word has.
+
 // Whether the lowest `digits` base-64 digits of a number all name bits that the word has.
 spec fn picks_set_bits(word: u64, number: Int, digits: Int) -> Bool {
   decreases digits
@@ -28,6 +31,7 @@ spec fn picks_set_bits(word: u64, number: Int, digits: Int) -> Bool {
   ((word >> (number % 64)) & 1) == 1 and picks_set_bits(word, number / 64, digits - 1)
 }
 
+// How many of the numbers below `count` do that.
 spec fn good_picks(word: u64, count: Int, digits: Int) -> Int {
   decreases count
 
@@ -50,6 +54,7 @@ proof fn next_place(word: u64, place: Int) {
   claim ones_below(word, place + 1) == ones_below(word, place) + Int(((word >> place) & 1) == 1)
 }
 
+// A row is the 64 numbers that differ only in their lowest digit.
 proof fn one_row(word: u64, row: Int, place: Int, digits: Int) {
   require row >= 0, 0 <= place <= 64, digits >= 0
   claim good_picks(word, 64 * row + place, digits + 1)

@@ -8,8 +8,8 @@ const status_file = "/proc/self/status"
 // A strict target fills memory with few items.
 const settings = Settings { error_target: 1e-9, max_bytes: 114_000_000, initial_capacity: 30_000 }
 
-// The allocator may put a large layer in pages of 2 MB. Without those, the figures are within 0.2
-// MB.
+// The allocator may put a large layer in pages of 2 MB. With small pages, the figures agree to
+// within 0.2 MB.
 const slack_bytes = 10_000_000
 
 fn row_hash(row: Int) -> u64 { u64.wrap(row) }
