@@ -71,6 +71,27 @@ test "merging into an empty filter raises the ceiling" {
   expect large.status() == :target_holds and large.save() == filled(roomy, 0, count).save()
 }
 
+test "raising the ceiling restores the target, even if a few more items came in first" {
+  var small = empty(cramped), count = 0
+  while small.status() == :target_holds {
+    for n in count..count + 50 { _ = small.add(n) }
+    count += 50
+  }
+
+  var large = empty(roomy)
+  large.merge(small)
+  expect large.status() == :target_holds
+
+  for n in count..30_000 { _ = large.add(n) }
+  expect large.status() == :target_holds and measured_error_rate(large) <= roomy.error_target
+}
+
+test "raising the ceiling doesn't hide errors that are already over the target" {
+  var large = empty(roomy)
+  large.merge(filled(cramped, 0, 2500))
+  expect large.status() == :target_missed and measured_error_rate(large) > roomy.error_target
+}
+
 fn negated(n: Int) -> u64 { ~u64.wrap(n) }
 
 test "another hash is refused, even under the same name" {
