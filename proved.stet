@@ -31,12 +31,13 @@ pub fn add_answers_as_check_does(edit filter: Filter<Int>, item: Int) -> Bool {
 }
 
 // A filter that gave up early, or never grew, would drop rows that the user had the memory to keep.
-pub fn the_ceiling_is_never_reached_early(edit filter: Filter<Int>, item: Int) {
-  claim if (old filter).status() != :ceiling_reached and filter.status() == :ceiling_reached {
+// This is about every filter, whatever it has been through.
+pub fn the_ceiling_is_never_reached_early(filter: Filter<Int>) -> Bool {
+  claim if result {
     3 * filter.memory_bytes() > filter.settings().max_bytes or filter.memory_bytes() > 1 << 40
   }
 
-  _ = filter.add(item)
+  filter.status() == :ceiling_reached
 }
 
 // A user who has been told that the target is lost isn't told otherwise by adding more.
