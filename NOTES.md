@@ -26,7 +26,8 @@
   hasher, the bytes that `save` returns, a merge's short working lists, or the allocator's rounding,
   which can be up to 2 MB for a large layer.
 - A restored filter has the settings that it was saved with. To raise its ceiling, merge it into an
-  empty filter. If a layer was already overfilled, the status stays `:ceiling_reached`.
+  empty filter. If a layer was already overfilled, its extra errors count toward the target, and the
+  status turns to `:ceiling_reached` when the last layer that fits is opened, and not when it's full.
 - A merge with no room to keep layers side by side combines them, and reports `:ceiling_reached`. It's
   refused for its size only if even that wouldn't fit, which takes a filter with a higher ceiling.
 - Merging the same filter twice changes nothing the second time. If it has grown in between, it may

@@ -57,7 +57,8 @@ would report your items as new. If strangers choose the items, use a keyed hash 
 - `:ceiling_reached`: the filter needed another layer and had no room for it. It still takes items
   and forgets none, but its error rate climbs toward 1.
 - `:target_missed`: the layers' error rates add up to more than the target for another reason. You
-  merged more filters than `shards`, or the target is so strict that equal 64-bit hashes break it.
+  merged more filters than `shards`, or one that was overfilled under a lower ceiling, or the target
+  is so strict that equal 64-bit hashes break it.
 
 **Merging** needs the same hasher and settings, apart from `max_bytes`. Full layers are kept side by
 side while they fit, so the result can take the memory and the lookup time of both filters.
@@ -79,16 +80,17 @@ filter is made of. They suppose that your hash returns, and that memory doesn't 
 - `add` opens a layer exactly when a new item finds them all full, and one that's twice the largest
   would fit under the ceiling and within 2 TiB. It takes a layer past its limit only when all are
   full and no other fits.
-- The status is `:ceiling_reached` exactly when all are full and no other fits, or one is past its
-  limit. Adding never clears it, and never causes it while the filter takes at most a third of its
-  ceiling and at most 1 TiB.
+- The status is `:ceiling_reached` exactly when no other layer fits, and either all are full or one
+  is past its limit. Adding never clears it. No filter reports it while it takes at most a third of
+  its ceiling and at most 1 TiB.
 - Otherwise it's `:target_holds` exactly when the estimate, and the sum of the rates worked out for
   the layers, both meet the target. Working out those rates is only tested, but the count that they
   start from is proved: how many of the possible probes a layer's bits would let through.
 - A merge is refused if the hashers differ, or any setting but `max_bytes` does. A refused merge
   changes nothing, and merging filters with the same hasher keeps every item of both.
 - If the ceiling has room for both, a merge of matching filters succeeds, and leaves no layer past
-  its limit unless one of them already had such a layer.
+  its limit unless one of them already had such a layer. If neither had, and a tighter ceiling makes
+  a merge leave one, the status is `:ceiling_reached`.
 - What `save` returns is always restored by its hasher, as exactly the filter that was saved, and is
   refused by a hasher with another name.
 

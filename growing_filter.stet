@@ -26,7 +26,8 @@ pub type Answer = stack.Answer
 // :target_holds, or else why it doesn't:
 // - :ceiling_reached means that the filter needed another layer, and max_bytes left no room for it.
 // - :target_missed means that the layers' error rates add up to more than the target anyway. More
-//   filters were merged than `shards` allowed for, or it's too strict for so many 64-bit hashes.
+//   filters were merged than `shards` allowed for, one of them was overfilled under a lower
+//   ceiling, or the target is too strict for so many 64-bit hashes.
 pub type Status = stack.Status
 
 // The user's hash. It should use all 64 bits, since items with the same hash can't be told apart.

@@ -36,6 +36,11 @@ pub fn Stack.merge(edit self, other: Stack) fails MergeError {
     @keeps_to_shares()
   }
 
+  // If it does, no other layer fits, and so the status names the ceiling.
+  claim if (old self).keeps_to_shares() and other.keeps_to_shares() {
+    @keeps_to_shares() or not @can_double()
+  }
+
   if other.hash_name != @hash_name { fail :different_hash }
   comparable = Settings { ..other.settings, max_bytes: @settings.max_bytes }
   if comparable != @settings { fail :different_settings }
@@ -51,6 +56,9 @@ pub fn Stack.merge(edit self, other: Stack) fails MergeError {
     invariant every earlier in other.layers[..done] { @remembers_layer(earlier) }
     invariant @size_in_bytes()
       <= (old self).size_in_bytes() + bytes_of(shapes_of(other.layers[..done]))
+    invariant if (old self).keeps_to_shares() and other.keeps_to_shares() {
+      @keeps_to_shares() or not @can_double()
+    }
 
     @take_in(layer, proof_only(shapes))
   }
@@ -84,6 +92,11 @@ fn Stack.take_in(edit self, layer: Layer, shapes: ProofOnly<List<Shape>>) {
     @keeps_to_shares()
   }
 
+  claim if layer.keeps_to_share()
+      and ((old self).keeps_to_shares() or not (old self).can_double()) {
+    @keeps_to_shares() or not @can_double()
+  }
+
   needed = layer.shape.memory_bytes()
   if best_twin(@layers, layer) is some(twin) and (twin.is_harmless or needed > @spare_bytes()) {
     @layers[twin.index].merge(layer)
@@ -94,6 +107,7 @@ fn Stack.take_in(edit self, layer: Layer, shapes: ProofOnly<List<Shape>>) {
   while needed > @spare_bytes() {
     invariant @has_shapes_in(shapes) and @size_in_bytes() <= (old self).size_in_bytes()
     invariant if side_by_side > @settings.max_bytes { not shapes_of(@layers).has(layer.shape) }
+    invariant identical(self, old self) or @is_short_of(needed)
     decreases @layers.size
 
     prove not are_distinct(shapes_of(@layers)) by {
@@ -113,6 +127,9 @@ fn Stack.combine_largest_twins(edit self) {
   claim @remembers(old self)
   claim identical(@settings, old @settings) and @size_in_bytes() <= (old self).size_in_bytes()
   claim @has_shapes_in(shapes_of(old @layers))
+  claim any layer in @layers {
+    @size_in_bytes() + bytes_of([layer.shape]) == (old self).size_in_bytes()
+  }
 
   (kept, removed) = largest_twins(@layers) else never
   layer = @layers.remove(removed)
@@ -178,6 +195,13 @@ spec fn is_sound(twin: Twin, layers: [Layer], incoming: Layer) -> Bool {
   if layer.shape != incoming.shape { return false }
   if not (twin.is_harmless and layer.keeps_to_share() and incoming.keeps_to_share()) { return true }
   layer.weight_with(incoming) <= layer.shape.word_count * layer.shape.mean_weight_limit
+}
+
+// Whether these bytes would leave no room for a twin of one of its layers.
+spec fn Stack.is_short_of(self, needed: Int) -> Bool {
+  any layer in @layers {
+    @size_in_bytes() + needed + bytes_of([layer.shape]) > @settings.max_bytes
+  }
 }
 
 spec fn Stack.has_shapes_in(self, shapes: [Shape]) -> Bool {

@@ -160,18 +160,23 @@ pub fn Stack.error_rate(self) -> ErrorRate {
 fn ErrorRate.meets(self, target: F64) -> Bool { @estimate <= target and @at_most <= target }
 
 pub fn Stack.status(self) -> Status {
-  claim (result == :ceiling_reached) == (@is_at_ceiling() or not @keeps_to_shares())
+  claim (result == :ceiling_reached)
+    == (not @can_double() and (not @has_layer_with_room() or not @keeps_to_shares()))
   claim if result != :ceiling_reached {
     (result == :target_holds)
       == (@error_rate().estimate <= @settings.error_target
         and @error_rate().at_most <= @settings.error_target)
   }
 
-  if @is_out_of_room() or @layers.any(layer => layer.is_overfull()) { return :ceiling_reached }
+  if @is_out_of_room() { return :ceiling_reached }
   if @error_rate().meets(@settings.error_target) { :target_holds } else { :target_missed }
 }
 
-fn Stack.is_out_of_room(self) -> Bool { @layer_with_room() is none and @next_shape() is none }
+// An overfull layer may have come from a filter with a lower ceiling, so it isn't enough by itself.
+fn Stack.is_out_of_room(self) -> Bool {
+  needs_room = @layer_with_room() is none or @layers.any(layer => layer.is_overfull())
+  needs_room and @next_shape() is none
+}
 
 pub spec fn Stack.records(self, key: u64) -> Bool {
   any layer in @layers { layer.records(key) }
