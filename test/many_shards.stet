@@ -1,30 +1,61 @@
-// Merges a thousand shards, and compares the time that takes with the time that filling them took.
+// Merges a thousand shards in each way that a user might. No call on whole filters should take much
+// longer than adding their items did, which also allows for the speed of the machine.
 import growing_filter { Filter, Hasher, Settings }
 
 const shards = 1000
-const items_per_shard = 30_000
+const settings = Settings { error_target: 0.001, max_bytes: 1 << 30, shards }
+
+// These leave the second layer with room for another like it, just too full for that, and nearly
+// full. The middle case takes the most reading to tell whether two layers can be combined.
+const shard_sizes = [17_000, 24_000, 30_000]
 
 fn row_hash(row: Int) -> u64 { u64.wrap(row) }
 
-fn timed<E>(work: fn() fails E) -> Duration fails E {
+fn empty(max_bytes: Int = settings.max_bytes) -> Filter<Int> {
+  Filter.new(Hasher { name: "row number", hash: row_hash }, Settings { ..settings, max_bytes })
+}
+
+fn merged(filters: [Filter<Int>], max_bytes: Int = settings.max_bytes) -> Filter<Int> {
+  var all = empty(max_bytes)
+  for filter in filters { all.merge(filter) }
+  all
+}
+
+// Returns whether the work was quick, and panics if its filter lacks an item from any shard.
+fn is_quick<E>(name: Str, filling: Duration, size: Int, work: fn() -> Filter<Int> fails E) -> Bool
+    fails E {
   start = Clock.monotonic()
-  work()
-  Clock.monotonic() - start
+  filter = work()
+  taken = Clock.monotonic() - start
+  Console.print("  {name}: {taken.ms()} ms")
+
+  for row in 0..shards * size by 9973 {
+    if filter.check(row) == :definitely_new { panic("row {row} was forgotten") }
+  }
+
+  taken <= filling * 2
+}
+
+fn are_all_quick(size: Int) -> Bool {
+  start = Clock.monotonic()
+  var filters = List.filled(shards, empty())
+  for row in 0..shards * size { _ = filters[row / size].add(row) }
+  filling = Clock.monotonic() - start
+  Console.print("adding {size} items to each shard: {filling.ms()} ms")
+
+  halves = [merged(filters[..shards / 2]), merged(filters[shards / 2..])]
+  all = merged(halves)
+  [
+    is_quick("one at a time", filling, size, () => merged(filters)),
+    is_quick("past the ceiling", filling, size, () => merged(filters, all.memory_bytes() / 2)),
+    is_quick("two halves", filling, size, () => merged(halves)),
+    is_quick("the whole, twice", filling, size, () => merged([all, all])),
+    is_quick("saved and restored", filling, size, () => Filter.restore(all.hasher(), all.save())),
+  ].all(was_quick => was_quick)
 }
 
 fn main() {
-  settings = Settings { error_target: 0.001, max_bytes: 1 << 30, shards }
-  empty = Filter.new(Hasher { name: "row number", hash: row_hash }, settings)
-  var filters = List.filled(shards, empty)
-  filling = timed(() => {
-    for row in 0..shards * items_per_shard { _ = filters[row / items_per_shard].add(row) }
-  })
-
-  var all = copy empty
-  merging = timed(() => {
-    for filter in filters { all.merge(filter) }
-  })
-
-  Console.print("filling took {filling}, and merging took {merging}")
-  if merging > filling * 2 { panic("merging took far longer than adding every item") }
+  for size in shard_sizes {
+    if not are_all_quick(size) { panic("a call took far longer than adding every item") }
+  }
 }
