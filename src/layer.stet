@@ -24,6 +24,9 @@ pub const max_word_count = 1 << 38
 // What a Layer takes apart from its words, rounded up.
 pub const overhead_bytes = 64
 
+// So many words give a layer's mean weight to within about 15%.
+const sample_word_count = 64
+
 pub data Shape {
   // How many times the filter had grown when it opened this layer.
   level: Size,
@@ -118,6 +121,32 @@ pub fn Layer.merged_weight(self, other: Layer) -> Int {
   for index, word in other.words { weight += weight_of(@words[index] | word) }
 
   weight
+}
+
+// About how much weight `merge` would add. Keys are spread evenly, so the first few words are a
+// fair sample.
+pub fn Layer.estimated_added_weight(self, other: Layer) -> F64 {
+  require other.shape == @shape
+
+  sample = other.words.first_items(sample_word_count)
+  var added = 0
+  for index, word in sample {
+    added += weight_of(@words[index] | word) - weight_of(@words[index])
+  }
+
+  F64(added) * F64(@words.size) / F64(sample.size)
+}
+
+// Whether it has every bit that the other has. For unrelated layers, the first few words settle it.
+pub fn Layer.includes(self, other: Layer) -> Bool {
+  require other.shape == @shape
+  claim result == @covers(other)
+
+  for index, word in other.words {
+    if not has_bits(@words[index], word) { return false }
+  }
+
+  true
 }
 
 // Whether one more item could take the layer past its share of the error target.

@@ -166,14 +166,13 @@ fn best_twin(layers: [Layer], incoming: Layer) -> Twin? {
   claim (result is not none) == shapes_of(layers).has(incoming.shape)
   claim if result is some(twin) { is_sound(twin, layers, incoming) }
 
+  indexes = shortlist(layers, incoming)
   var twins = List<Twin>()
-  for index, layer in layers {
-    invariant twins.is_empty() == not shapes_of(layers[..index]).has(incoming.shape)
-    invariant every twin in twins { is_sound(twin, layers, incoming) }
-
-    if layer.shape != incoming.shape { continue }
+  for done, index in indexes {
+    invariant twins.size == done and every twin in twins { is_sound(twin, layers, incoming) }
 
     // If one has all of the other's bits, combining them adds no errors, however full it is.
+    layer = layers[index]
     weight = layer.merged_weight(incoming)
     is_harmless =
       weight <= layer.shape.weight_limit() or weight == max(layer.weight, incoming.weight)
@@ -181,6 +180,39 @@ fn best_twin(layers: [Layer], incoming: Layer) -> Twin? {
   }
 
   twins.min_by(twin => (not twin.is_harmless, twin.added_weight))
+}
+
+data Guess { index: Size, looks_harmless: Bool, added_weight: F64, weight: Int }
+
+// There may be a twin from every shard, so this reads a little of each, and picks one or two that
+// are worth reading in full.
+fn shortlist(layers: [Layer], incoming: Layer) -> List<Size> {
+  claim result.size <= 2 and result.is_empty() == not shapes_of(layers).has(incoming.shape)
+  claim every index in result { layers.get(index)?.shape == incoming.shape }
+
+  var guesses = List<Guess>()
+  for index, layer in layers {
+    invariant guesses.is_empty() == not shapes_of(layers[..index]).has(incoming.shape)
+    invariant every guess in guesses { layers.get(guess.index)?.shape == incoming.shape }
+
+    if layer.shape != incoming.shape { continue }
+    if layer.includes(incoming) { return [index] }
+
+    added_weight = layer.estimated_added_weight(incoming)
+    room = F64(layer.shape.weight_limit() - layer.weight)
+    looks_harmless = added_weight <= room or incoming.includes(layer)
+    guesses.push(Guess { index, looks_harmless, added_weight, weight: layer.weight })
+  }
+
+  likeliest = guesses.min_by(guess => (not guess.looks_harmless, guess.added_weight)) else return []
+
+  // A sample can miss most of a sparse layer's bits, and so suggest a twin that has no room.
+  emptiest = guesses.min_by(guess => guess.weight) else never
+  if emptiest.index == likeliest.index {
+    [likeliest.index]
+  } else {
+    [likeliest.index, emptiest.index]
+  }
 }
 
 spec fn Stack.remembers_layer(self, layer: Layer) -> Bool {

@@ -32,6 +32,13 @@ test "small filters merge into one layer" {
   expect filter.save() == filled(roomy, 0, 100).save()
 }
 
+test "a stream of small filters fills each layer before it takes another" {
+  settings = Settings { ..roomy, initial_capacity: 3000 }
+  var filter = empty(settings)
+  for start in 0..15_000 by 5 { filter.merge(filled(settings, start, start + 5)) }
+  expect filter.layer_count() <= 15_000 / settings.initial_capacity
+}
+
 test "merging the same filter again, or an earlier copy, changes nothing" {
   settings = each(roomy, cramped)
   other = filled(settings, 5000, 8000)
