@@ -29,3 +29,33 @@ test "making room for a larger filter doesn't pile the others into one layer" {
   filter.merge(filled(strict, 100_000, 100_000 + 6 * shard_size))
   expect filter.status() == :ceiling_reached and measured_error_rate(filter) < 0.05
 }
+
+// The error rate of so many layers, if each had the items of `load` shards. The estimates come from
+// the bits, and vary between layers with the same load, so this allows twice as much.
+fn allowed_errors(layer_count: Int, load: Int) -> F64 {
+  var one_layer = with_room_for(1)
+  merge_shards(edit one_layer, load)
+  2.0 * F64(layer_count) * one_layer.estimated_error_rate() + strict.error_target
+}
+
+test "shards that arrive at the ceiling cost no more errors than an even split would" {
+  room = each(2..=7)
+  count = each(room + 1..=4 * room)
+  var filter = with_room_for(room)
+  merge_shards(edit filter, count)
+  expect filter.estimated_error_rate() <= allowed_errors(room, count.ceil_div(room))
+}
+
+test "making room for larger layers costs no more errors than combining in rounds of pairs would" {
+  room = each(7..=20)
+  larger = filled(strict, 100_000, 100_000 + each(2, 6) * shard_size)
+  var filter = with_room_for(room)
+  merge_shards(edit filter, room)
+  filter.merge(larger)
+
+  // The larger filter's first layer is one more shard, and its others are kept as they are.
+  small_layers = filter.layer_count() - (larger.layer_count() - 1)
+  var load = 1
+  while load * small_layers < room + 1 { load *= 2 }
+  expect filter.estimated_error_rate() <= allowed_errors(small_layers, load)
+}
