@@ -28,8 +28,9 @@
 - A restored filter has the settings that it was saved with. To raise its ceiling, merge it into an
   empty filter. If a layer was already overfilled, its extra errors count toward the target, and the
   status turns to `:ceiling_reached` when the last layer that fits is opened, and not when it's full.
-- A merge with no room to keep layers side by side combines them, and reports `:ceiling_reached`. It's
-  refused for its size only if even that wouldn't fit, which takes a filter with a higher ceiling.
+- A merge with no room to keep layers side by side combines the emptiest of a size, and reports
+  `:ceiling_reached`. It's refused for its size only if even that wouldn't fit, which takes a filter
+  with a higher ceiling.
 - Merging the same filter twice changes nothing the second time. If it has grown in between, it may
   count as another shard.
 - A target below 2^-64 is refused, since no 64-bit hash could meet it.

@@ -120,7 +120,7 @@ fn Stack.take_in(edit self, layer: Layer, shapes: ProofOnly<List<Shape>>) {
   push_exactly(edit @layers, layer)
 }
 
-// Any two full layers cost about as many errors to combine, so this takes those that free the most.
+// The largest twins free the most memory, and the emptiest two of those cost the fewest errors.
 fn Stack.combine_largest_twins(edit self) {
   proved require not are_distinct(shapes_of(@layers))
   claim @layers.size < old @layers.size
@@ -131,7 +131,8 @@ fn Stack.combine_largest_twins(edit self) {
     @size_in_bytes() + bytes_of([layer.shape]) == (old self).size_in_bytes()
   }
 
-  (kept, removed) = largest_twins(@layers) else never
+  (first, second) = largest_twins(@layers) else never
+  (kept, removed) = emptiest_twins(@layers, first, second)
   layer = @layers.remove(removed)
   @layers[kept].merge(layer)
   @layers.shrink_to_fit()
@@ -159,9 +160,28 @@ fn largest_twins(layers: [Layer]) -> (Size, Size)? {
   found
 }
 
-data Twin { index: Size, is_harmless: Bool, added_weight: Int }
+// Given a pair of twins, returns the two emptiest layers of their shape.
+fn emptiest_twins(layers: [Layer], first: Size, second: Size) -> (Size, Size) {
+  proved require first < second < layers.size and layers[first].shape == layers[second].shape
+  claim result.0 < result.1 < layers.size and layers[result.0].shape == layers[result.1].shape
 
-// Prefers the twin that would change least, so that merging the same filter again changes nothing.
+  var emptier = first, fuller = second
+  for index, layer in layers {
+    invariant layers[emptier].shape == layers[fuller].shape == layers[first].shape
+
+    if layer.shape != layers[first].shape or index == emptier or index == fuller { continue }
+    if layers[emptier].weight > layers[fuller].weight { swap(edit emptier, edit fuller) }
+    if layer.weight < layers[fuller].weight { fuller = index }
+  }
+
+  (min(emptier, fuller), max(emptier, fuller))
+}
+
+data Twin { index: Size, is_harmless: Bool, cost: Int }
+
+// Prefers the harmless twin that would change least, so that merging the same filter again changes
+// nothing. Failing that, it takes the one that would be left the emptiest, since errors grow far
+// faster than weight.
 fn best_twin(layers: [Layer], incoming: Layer) -> Twin? {
   claim (result is not none) == shapes_of(layers).has(incoming.shape)
   claim if result is some(twin) { is_sound(twin, layers, incoming) }
@@ -176,10 +196,11 @@ fn best_twin(layers: [Layer], incoming: Layer) -> Twin? {
     weight = layer.merged_weight(incoming)
     is_harmless =
       weight <= layer.shape.weight_limit() or weight == max(layer.weight, incoming.weight)
-    twins.push(Twin { index, is_harmless, added_weight: weight - layer.weight })
+    cost = if is_harmless { weight - layer.weight } else { weight }
+    twins.push(Twin { index, is_harmless, cost })
   }
 
-  twins.min_by(twin => (not twin.is_harmless, twin.added_weight))
+  twins.min_by(twin => (not twin.is_harmless, twin.cost))
 }
 
 data Guess { index: Size, looks_harmless: Bool, added_weight: F64, weight: Int }
