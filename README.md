@@ -72,8 +72,8 @@ These are checked for filters of Int with any hash (proved.stet), and for the la
 filter is made of. They suppose that your hash returns, and that memory doesn't run out.
 - No call panics or loops forever, whatever the settings, items or saved bytes, so `add` never
   refuses an item. To carry that into your program, put `claim never panics` on your own function.
-- A new filter has no items. An added item is never reported as new, whatever is added or merged
-  later.
+- A new filter has no items, and keeps the hasher and settings that you gave it. An added item is
+  never reported as new, whatever is added or merged later.
 - `add` answers as `check` would have, and adding an item that's reported as seen changes nothing.
 - The memory that a filter reports is 8 bytes for each word of bits and 64 for each layer, and is
   never over its ceiling.

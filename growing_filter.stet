@@ -56,14 +56,23 @@ pub fn Filter.merge(edit self, other: Filter<Item>) fails MergeError {
 }
 
 // Says whether the error target still holds. The filter goes on working either way.
-pub fn Filter.status(self) -> Status { @stack.status() }
+pub fn Filter.status(self) -> Status {
+  spec target = @settings().error_target
+  claim (result == :ceiling_reached) == @stack.needs_higher_ceiling()
+  claim if result != :ceiling_reached {
+    (result == :target_holds)
+      == (@estimated_error_rate() <= target and @stack.error_rate().at_most <= target)
+  }
+
+  @stack.status()
+}
 
 // The chance, from 0 to 1, that a new item would now be mistaken for a seen one.
 pub fn Filter.estimated_error_rate(self) -> F64 { @stack.error_rate().estimate }
 
 // The memory that the layers take, which is never more than max_bytes.
 pub fn Filter.memory_bytes(self) -> Int {
-  claim result <= @settings().max_bytes
+  claim result == @stack.size_in_bytes() and result <= @settings().max_bytes
 
   @stack.memory_bytes()
 }

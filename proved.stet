@@ -10,6 +10,23 @@ pub fn a_new_filter_is_empty(hasher: Hasher<Int>, settings: Settings, item: Int)
   Filter.new(hasher, settings)
 }
 
+// The ceiling and the target that the other promises speak of are the ones that the user gave.
+pub fn a_new_filter_is_as_asked(hasher: Hasher<Int>, settings: Settings) -> Filter<Int> {
+  claim if succeeds {
+    identical(result.settings(), settings) and identical(result.hasher(), hasher)
+  }
+
+  Filter.new(hasher, settings)
+}
+
+pub fn the_settings_never_change(edit filter: Filter<Int>, item: Int, other: Filter<Int>) {
+  claim identical(filter.settings(), (old filter).settings())
+  claim identical(filter.hasher(), (old filter).hasher())
+
+  _ = filter.add(item)
+  filter.merge(other)
+}
+
 pub fn added_item_stays_seen(edit filter: Filter<Int>, item: Int, later: [Int]) {
   claim filter.check(item) == :probably_seen
 
@@ -78,8 +95,7 @@ pub fn merging_with_room_to_spare(edit filter: Filter<Int>, other: Filter<Int>) 
   spec both = (old filter).memory_bytes() + other.memory_bytes()
   claim if not is_alike { fails } else if both <= settings.max_bytes { succeeds }
 
-  spec had_room = (old filter).status() != :ceiling_reached and other.status() != :ceiling_reached
-  claim if had_room and 3 * both <= settings.max_bytes and both <= 1 << 40 {
+  claim if 3 * both <= settings.max_bytes and both <= 1 << 40 {
     filter.status() != :ceiling_reached
   }
 

@@ -160,8 +160,7 @@ pub fn Stack.error_rate(self) -> ErrorRate {
 fn ErrorRate.meets(self, target: F64) -> Bool { @estimate <= target and @at_most <= target }
 
 pub fn Stack.status(self) -> Status {
-  claim (result == :ceiling_reached)
-    == (not @can_double() and (not @has_layer_with_room() or not @keeps_to_shares()))
+  claim (result == :ceiling_reached) == @needs_higher_ceiling()
   claim if result != :ceiling_reached {
     (result == :target_holds)
       == (@error_rate().estimate <= @settings.error_target
@@ -196,6 +195,10 @@ pub spec fn Stack.keeps_to_shares(self) -> Bool {
 // The rest say when a filter should grow. They use none of the code that decides it.
 
 pub spec fn Stack.is_at_ceiling(self) -> Bool { not @has_layer_with_room() and not @can_double() }
+
+pub spec fn Stack.needs_higher_ceiling(self) -> Bool {
+  not @can_double() and (not @has_layer_with_room() or not @keeps_to_shares())
+}
 
 pub spec fn Stack.has_layer_with_room(self) -> Bool {
   any layer in @layers { layer.has_room() }
