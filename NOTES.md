@@ -7,6 +7,19 @@
   filter reports it if the target is then missed.
 - **Should a smaller last layer use up what's left under the ceiling?** The spec says that each
   layer is larger, so none is opened, and about half of the ceiling may stay unused.
+- **Should two filters be able to merge again and again as they grow?** Each merge of a grown filter
+  may count as another shard. One that added 10,000 items between merges of a slower one lost its
+  target at the 24th, and made five times the errors by the 100th. The status reports it. The
+  alternative is never to add items to a layer that a merge brought, which wastes that layer's room.
+- **Should a hasher have to come with a sample item?** Today only its name is saved. With another seed
+  under the same name, a restore succeeds and most added items are reported as new, which breaks
+  rule 1 with no warning. So does a merge of hashers that are `==` but hash differently. README.md
+  says to put a sample's hash in the name. Requiring one would change `Hasher` and the saved format.
+- **Should the filter notice a hash that uses fewer than 64 bits?** With a 32-bit one, ten million
+  items made 24 times a target of 0.0001 while it was said to hold, which breaks rule 5. README.md
+  warns of it. The alternative is for `Hasher` to state its width, so that the status can count it.
+- **Should the ceiling count the allocator's rounding?** It doesn't, and 2,000 layers of 48 kB took
+  22% more than was reported. Counting it would tie the ceiling to one allocator.
 
 ## Rules that must always hold
 1. An item that I added is never reported as new, even after a merge or past the ceiling.
@@ -24,7 +37,7 @@
   too many merges, it can be `:target_missed` while the estimate is still under the target.
 - The ceiling counts each layer's bits and 64 bytes for its record. It doesn't count the settings, the
   hasher, the bytes that `save` returns, a merge's short working lists, or the allocator's rounding,
-  which can be up to 2 MB for a large layer.
+  which can be a fifth of a small layer, and up to 2 MB for a large one.
 - A restored filter has the settings that it was saved with. To raise its ceiling, merge it into an
   empty filter. If a layer was already overfilled, its extra errors count toward the target, and the
   status turns to `:ceiling_reached` when the last layer that fits is opened, and not when it's full.
@@ -33,6 +46,8 @@
   with a higher ceiling.
 - Merging the same filter twice changes nothing the second time. If it has grown in between, it may
   count as another shard.
+- Layers that share many items have their errors counted twice. So after such merges, the estimate can
+  be over twice the true rate, and the status can be `:target_missed` while the target holds.
 - A target below 2^-64 is refused, since no 64-bit hash could meet it.
 - No layer is larger than 2 TiB. A filter that needs one reports `:ceiling_reached`, and settings whose
   first layer would be larger are refused with `:ceiling_too_low`.

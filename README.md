@@ -12,7 +12,7 @@ import xxh
 fn hash_text(text: Str) -> u64 { xxh.xxh64(text) }
 
 fn main() {
-  hasher = Hasher { name: "xxh64", hash: hash_text }
+  hasher = Hasher { name: "xxh64 {hash_text("sample")}", hash: hash_text }
   var seen = Filter.new(hasher, Settings { error_target: 0.001, max_bytes: 100_000_000 })
 
   for name in ["ann", "bob", "ann"] {
@@ -46,22 +46,28 @@ demo/main.stet also merges two filters and runs into the ceiling. Build it with
 | `error_target` | | The largest share of new items that may be mistaken for seen ones. |
 | `max_bytes` | | The memory ceiling. Memory is only taken as layers are opened. |
 | `initial_capacity` | 10,000 | About how many items the first layer holds. Each later one is twice the size. |
-| `shards` | 2 | How many filters, this one included, can be merged within the target. |
+| `shards` | 2 | How many filters, this one included, can each be merged once within the target. |
 
-**The hash** is yours, and items can be of any type. It should use all 64 bits. Change its name
-whenever you change the function or its seed: a restore can only compare names, and another hash
-would report your items as new. If strangers choose the items, use a keyed hash such as SipHash.
+**The hash** is yours, and items can be of any type. If strangers choose the items, use a keyed
+hash such as SipHash. The filter can't see either of these mistakes:
+- **Fewer than 64 bits.** A CRC-32 compiles, but after ten million items it makes 0.2% errors,
+  whatever the target, and neither the status nor the estimate shows them.
+- **Another hash under the same name,** which would report your items as new. A restore can only
+  compare names, so put the hash of a fixed sample in the name, as above. A new function, seed or key
+  then changes the name too.
 
 **The status** is one of:
 - `:target_holds`.
 - `:ceiling_reached`: the filter needed another layer and had no room for it. It still takes items
   and forgets none, but its error rate climbs toward 1.
 - `:target_missed`: the layers' error rates add up to more than the target for another reason. You
-  merged more filters than `shards`, or one that was overfilled under a lower ceiling, or the target
-  is so strict that equal 64-bit hashes break it.
+  merged more than `shards` allows for (see below), or merged a filter that was overfilled under a
+  lower ceiling, or the target is so strict that equal 64-bit hashes break it.
 
 **Merging** needs the same hasher and settings, apart from `max_bytes`. Full layers are kept side by
-side while they fit, so the result can take the memory and the lookup time of both filters.
+side while they fit, so the result can take the memory and the lookup time of both filters. Merge
+each filter once, when it's finished. One that has grown since you last merged it may count as
+another shard, so keeping two filters in step by merging can lose the target.
 
 **Size and speed.** At a target of 0.001, an item takes 3 to 7 bytes once a few layers have filled.
 Since layers double, allow the higher figure in your ceiling. On one core, bench/main.stet added a
@@ -86,8 +92,10 @@ filter is made of. They suppose that your hash returns, and that memory doesn't 
 - Otherwise it's `:target_holds` exactly when the estimate, and the sum of the rates worked out for
   the layers, both meet the target. Working out those rates is only tested, but the count that they
   start from is proved: how many of the possible probes a layer's bits would let through.
-- A merge is refused if the hashers differ, or any setting but `max_bytes` does. A refused merge
-  changes nothing, and merging filters with the same hasher keeps every item of both.
+- A merge is refused if the hashers aren't `==`, or any setting but `max_bytes` differs. A refused
+  merge changes nothing, and merging filters with identical hashers keeps every item of both. Hashers
+  can be `==` and still hash differently, as when they store Sets in different orders. Only their
+  names can tell those apart.
 - If the ceiling has room for both, a merge of matching filters succeeds, and leaves no layer past
   its limit unless one of them already had such a layer. If neither had, and a tighter ceiling makes
   a merge leave one, the status is `:ceiling_reached`.
@@ -104,10 +112,13 @@ filter is made of. They suppose that your hash returns, and that memory doesn't 
   merged filters had many of the same items, since it counts their shared errors twice.
 - **Real memory.** Growing and restoring allocate no more than the reported figure and the hasher's
   name. On Linux, test/real_memory.stet also holds a process's peak to within 10 MB of it, merges
-  included, with up to 280 MB of filters.
+  included, with up to 280 MB of filters in a few dozen layers. With thousands of small layers, the
+  allocator's rounding can add a fifth.
 - **Each layer's limit and number of probes, and the first one's size.** They're compared with the
   first version's formulas, so that saved filters stay readable. The proofs rely on ranges that the
   code holds these numbers to, and that valid settings stay inside those is only tested.
+- **Merging many filters.** test/many_shards.stet holds merging a thousand to twice the time that
+  filling them took. Tests also check that a merge at the ceiling shares the items out among layers.
 - That a damaged file is refused, which merges are accepted without room for both filters, and that
   merging the same filter again changes nothing.
 

@@ -33,7 +33,8 @@ pub data Settings {
   max_bytes: Int,
   // About how many items the first layer holds.
   initial_capacity: Int = 10_000,
-  // How many filters, this one included, can be merged into one that still meets the target.
+  // How many filters, this one included, can be merged into one that still meets the target. A
+  // filter that has grown since it was last merged may count again.
   shards: Int = 2,
 }
 

@@ -26,6 +26,20 @@ test "merging too many filters is reported" {
   expect count_seen(filter, 0, 24_000) == 24_000
 }
 
+// NOTES.md asks the owner whether two filters should be able to lose the target in this way.
+test "merging one growing filter again and again can lose the target, and that's reported" {
+  settings = Settings { ..roomy, initial_capacity: 1000 }
+  var filter = empty(settings), worker = empty(settings)
+  for round in 0..60 {
+    for n in 0..1000 { _ = filter.add(round * 1000 + n) }
+    for n in 0..10 { _ = worker.add(100_000 + round * 10 + n) }
+    filter.merge(worker)
+  }
+
+  expect count_seen(filter, 0, 60_000) == 60_000 and count_seen(filter, 100_000, 100_600) == 600
+  expect filter.status() == :target_missed and measured_error_rate(filter) > roomy.error_target
+}
+
 test "small filters merge into one layer" {
   var filter = empty(roomy)
   for shard in 0..20 { filter.merge(filled(roomy, shard * 5, (shard + 1) * 5)) }
