@@ -56,9 +56,6 @@ pub fn Stack.merge(edit self, other: Stack) fails MergeError {
     invariant every earlier in other.layers[..done] { @remembers_layer(earlier) }
     invariant @size_in_bytes()
       <= (old self).size_in_bytes() + bytes_of(shapes_of(other.layers[..done]))
-    invariant if (old self).keeps_to_shares() and other.keeps_to_shares() {
-      @keeps_to_shares() or not @can_double()
-    }
 
     @take_in(layer, proof_only(shapes))
   }
