@@ -1,10 +1,15 @@
 import growing_filter { Filter, Hasher, Settings }
+import xxh
 
 // Starts small, so that a few thousand items open several layers.
 pub const roomy = Settings { error_target: 0.01, max_bytes: 1 << 30, initial_capacity: 100 }
 
 // Has room for three layers.
 pub const cramped = Settings { ..roomy, max_bytes: 4000 }
+
+pub const usual = Settings { error_target: 0.001, max_bytes: 100_000_000 }
+
+pub fn hash_row(row: Int, seed: u64) -> u64 { xxh.xxh64("member{row}@example.com", seed) }
 
 // Real hashes have fewer patterns, so this one is a harder test.
 pub fn identity(n: Int) -> u64 { u64.wrap(n) }

@@ -1,0 +1,32 @@
+// A filter's bits only make sense to the hash that set them, so any other has to be refused.
+import growing_filter { Filter, Hasher }
+import ./helpers { count_seen, hash_row, roomy, usual }
+
+fn seeded(seed: u64) -> Hasher<Int> { Hasher { name: "xxh64", hash: hash_row(_, seed) } }
+
+test "a restore with another seed under the same name is refused" {
+  var filter = Filter.new(seeded(0), usual)
+  for row in 0..100_000 { _ = filter.add(row) }
+  saved = filter.save()
+  expect Filter.restore(seeded(7), saved) fails :saved_with_other_hash("xxh64")
+  expect count_seen(Filter.restore(seeded(0), saved), 0, 100_000) == 100_000
+}
+
+fn hash_with_first(row: Int, seeds: Set<u64>) -> u64 { hash_row(row, seeds.keys().first() else 0) }
+
+// Sets are == whatever their order, so these functions can be == and still hash differently.
+fn seeded_by_first(seeds: [u64]) -> Hasher<Int> {
+  Hasher { name: "xxh64", hash: hash_with_first(_, Set.of(seeds)) }
+}
+
+test "a merge of hashes that are == but hash differently is refused, and changes nothing" {
+  var filter = Filter.new(seeded_by_first([0, 7]), roomy)
+  var other = Filter.new(seeded_by_first([7, 0]), roomy)
+  expect filter.hasher().hash == other.hasher().hash
+
+  _ = filter.add(1)
+  _ = other.add(2)
+  before = filter.save()
+  expect filter.merge(other) fails :different_hash
+  expect filter.save() == before
+}
