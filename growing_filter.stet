@@ -32,14 +32,23 @@ pub type Status = stack.Status
 
 // The user's hash. It should use all 64 bits, since items with the same hash can't be told apart.
 //
-// With any other hash, a filter's bits would have added items reported as new. The name is saved
-// with the filter to catch that, so change it whenever the function or its seed changes.
-pub data Hasher<Item> { name: Text, hash: fn(Item) -> u64 }
+// With any other hash, a filter's bits would have added items reported as new. The name and the
+// sample's hash are there to catch that.
+pub type Hasher<Item> {
+  pub readonly name: Text,
+  pub readonly hash: fn(Item) -> u64,
+  pub readonly sample_hash: u64,
+}
 
-pub type Filter<Item> { hash: fn(Item) -> u64, stack: Stack }
+// The sample is any item that you'll always give. Only its hash is kept, so it may be a borrow.
+pub fn Hasher.new(name: Str, take hash: fn(Item) -> u64, sample: Item) -> Hasher<Item> {
+  Hasher { name, hash, sample_hash: hash(sample) }
+}
+
+pub type Filter<Item> { hash: fn(Item) -> u64, sample_hash: u64, stack: Stack }
 
 pub fn Filter.new(hasher: Hasher<Item>, settings: Settings) -> Filter<Item> fails SettingsError {
-  Filter { hash: hasher.hash, stack: Stack(hasher.name, settings) }
+  Filter.of(hasher, Stack(hasher.name, settings))
 }
 
 // Says whether an item has been added, without adding it.
@@ -81,14 +90,20 @@ pub fn Filter.layer_count(self) -> Int { @stack.layers.size }
 
 pub fn Filter.settings(self) -> Settings { @stack.settings }
 
-pub fn Filter.hasher(self) -> Hasher<Item> { Hasher { name: @stack.hash_name, hash: @hash } }
+pub fn Filter.hasher(self) -> Hasher<Item> {
+  Hasher { name: @stack.hash_name, hash: @hash, sample_hash: @sample_hash }
+}
 
 // Returns the filter and its settings as bytes, which are the same on every platform.
 pub fn Filter.save(self) -> List<u8> { saving.save(@stack) }
 
 // Reads what `save` returned. The filter carries on as if it had never stopped.
 pub fn Filter.restore(hasher: Hasher<Item>, saved: [u8]) -> Filter<Item> fails RestoreError {
-  Filter { hash: hasher.hash, stack: saving.restore(saved, hasher.name) }
+  Filter.of(hasher, saving.restore(saved, hasher.name))
+}
+
+fn Filter.of(hasher: Hasher<Item>, take stack: Stack) -> Filter<Item> {
+  Filter { hash: hasher.hash, sample_hash: hasher.sample_hash, stack }
 }
 
 // Mixing lets a hash with patterns in it, such as a row number, work as well as any other.

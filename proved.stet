@@ -2,6 +2,13 @@
 // proofs, which hold whatever hash the filter was given.
 import ./growing_filter { Filter, Hasher, Settings }
 
+// So what the other promises say of `sample_hash` is about the user's own hash and sample.
+pub fn a_hasher_is_as_asked(name: Str, take hash: fn(Int) -> u64, sample: Int) -> Hasher<Int> {
+  claim result.name == name and identical(result.hash, hash) and result.sample_hash == hash(sample)
+
+  Hasher(name, hash, sample)
+}
+
 pub fn a_new_filter_is_empty(hasher: Hasher<Int>, settings: Settings, item: Int) -> Filter<Int> {
   claim if succeeds {
     result.check(item) == :definitely_new and result.status() != :ceiling_reached
@@ -70,10 +77,25 @@ pub fn restoring_gives_what_was_saved(filter: Filter<Int>) -> Filter<Int> {
   Filter.restore(filter.hasher(), filter.save())
 }
 
-pub fn another_hash_name_is_refused(filter: Filter<Int>, hasher: Hasher<Int>) {
-  claim succeeds == (hasher.name == filter.hasher().name)
+pub fn restoring_with_another_hash_is_refused(filter: Filter<Int>, hasher: Hasher<Int>) {
+  spec ours = filter.hasher()
+  claim succeeds == (hasher.name == ours.name and hasher.sample_hash == ours.sample_hash)
 
   _ = Filter.restore(hasher, filter.save())
+}
+
+// This holds for any bytes, so a filter from before samples were saved gets this hasher's.
+pub fn a_restored_filter_has_the_given_hasher(hasher: Hasher<Int>, saved: [u8]) -> Filter<Int> {
+  claim if succeeds { identical(result.hasher(), hasher) }
+
+  Filter.restore(hasher, saved)
+}
+
+pub fn merging_another_hash_is_refused(edit filter: Filter<Int>, other: Filter<Int>) {
+  claim if other.hasher().sample_hash != (old filter).hasher().sample_hash { fails }
+  claim if fails { identical(filter, old filter) }
+
+  filter.merge(other)
 }
 
 pub fn merging_loses_nothing(edit filter: Filter<Int>, other: Filter<Int>, item: Int) {
@@ -91,6 +113,7 @@ pub fn merging_with_room_to_spare(edit filter: Filter<Int>, other: Filter<Int>) 
   spec theirs = other.hasher()
   spec is_alike = theirs.hash == ours.hash
     and theirs.name == ours.name
+    and theirs.sample_hash == ours.sample_hash
     and other.settings().has_same_plan(settings)
   spec both = (old filter).memory_bytes() + other.memory_bytes()
   claim if not is_alike { fails } else if both <= settings.max_bytes { succeeds }

@@ -28,7 +28,7 @@ fn report(seen: Filter<Str>) {
 }
 
 fn main() {
-  hasher = Hasher { name: "xxh64", hash: hash_address }
+  hasher = Hasher("xxh64", hash_address, sample: "sample")
   settings = Settings { error_target: 0.001, max_bytes: 1_500_000 }
 
   Console.print("The first file has no duplicates.")

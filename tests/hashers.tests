@@ -2,7 +2,7 @@
 import growing_filter { Filter, Hasher }
 import ./helpers { count_seen, hash_row, roomy, usual }
 
-fn seeded(seed: u64) -> Hasher<Int> { Hasher { name: "xxh64", hash: hash_row(_, seed) } }
+fn seeded(seed: u64) -> Hasher<Int> { Hasher("xxh64", hash_row(_, seed), sample: -1) }
 
 test "a restore with another seed under the same name is refused" {
   var filter = Filter.new(seeded(0), usual)
@@ -12,11 +12,25 @@ test "a restore with another seed under the same name is refused" {
   expect count_seen(Filter.restore(seeded(0), saved), 0, 100_000) == 100_000
 }
 
+test "only the seed that a filter was made with can restore it or merge into it" (
+  seed: u64,
+  other_seed: u64,
+) {
+  var filter = Filter.new(seeded(seed), roomy)
+  _ = filter.add(7)
+  restored = Filter.restore(seeded(seed), filter.save())
+  expect restored.check(7) == :probably_seen and filter.merge(restored) succeeds
+
+  if other_seed == seed { return }
+  expect Filter.restore(seeded(other_seed), filter.save()) fails :saved_with_other_hash(_)
+  expect filter.merge(Filter.new(seeded(other_seed), roomy)) fails :different_hash
+}
+
 fn hash_with_first(row: Int, seeds: Set<u64>) -> u64 { hash_row(row, seeds.keys().first() else 0) }
 
 // Sets are == whatever their order, so these functions can be == and still hash differently.
 fn seeded_by_first(seeds: [u64]) -> Hasher<Int> {
-  Hasher { name: "xxh64", hash: hash_with_first(_, Set.of(seeds)) }
+  Hasher("xxh64", hash_with_first(_, Set.of(seeds)), sample: -1)
 }
 
 test "a merge of hashes that are == but hash differently is refused, and changes nothing" {

@@ -1,5 +1,5 @@
 import growing_filter { Filter, Hasher, Settings }
-import ./helpers { count_seen, cramped, empty, filled, hasher, measured_error_rate, roomy }
+import ./helpers { count_seen, cramped, empty, filled, identity, measured_error_rate, roomy }
 
 test "as many filters as there are shards meet the target once merged, and as they grow on" {
   shards = each(2, 5)
@@ -113,10 +113,11 @@ test "raising the ceiling doesn't hide errors that are already over the target" 
   expect large.status() == :target_missed and measured_error_rate(large) > roomy.error_target
 }
 
-fn negated(n: Int) -> u64 { ~u64.wrap(n) }
+// It agrees with `identity` on the sample, so only comparing the functions tells them apart.
+fn doubled(n: Int) -> u64 { u64.wrap(n) *% 2 }
 
 test "another hash is refused, even under the same name" {
-  other = each(Hasher { ..hasher(), name: "other" }, Hasher { ..hasher(), hash: negated })
+  other = each(Hasher("other", identity, sample: 0), Hasher("identity", doubled, sample: 0))
   var filter = empty(roomy)
   expect filter.merge(Filter.new(other, roomy)) fails :different_hash
 }

@@ -24,26 +24,8 @@ test "a filter that the first version saved still has its items" {
 }
 
 test "another hash is refused" {
-  other = Hasher<Int> { name: "other", hash: identity }
+  other = Hasher("other", identity, sample: 0)
   expect Filter.restore(other, filled(tiny, 0, 5).save()) fails :saved_with_other_hash("identity")
-}
-
-fn seeded(n: Int, seed: u64) -> u64 { u64.wrap(n) ^ seed }
-
-// This is the way that README.md gives to name a hasher.
-fn named_by_sample(seed: u64) -> Hasher<Int> {
-  Hasher { name: "seeded {seeded(0, seed)}", hash: seeded(_, seed) }
-}
-
-test "a name that has a sample's hash in it tells seeds apart" (seed: u64, other_seed: u64) {
-  var filter = Filter.new(named_by_sample(seed), tiny)
-  _ = filter.add(7)
-  restored = Filter.restore(named_by_sample(seed), filter.save())
-  expect restored.check(7) == :probably_seen and filter.merge(restored) succeeds
-
-  if other_seed == seed { return }
-  expect Filter.restore(named_by_sample(other_seed), filter.save()) fails :saved_with_other_hash(_)
-  expect filter.merge(Filter.new(named_by_sample(other_seed), tiny)) fails :different_hash
 }
 
 test "any flipped bit, lost end or extra byte is refused" {
