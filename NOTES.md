@@ -11,10 +11,6 @@
   may count as another shard. One that added 10,000 items between merges of a slower one lost its
   target at the 24th, and made five times the errors by the 100th. The status reports it. The
   alternative is never to add items to a layer that a merge brought, which wastes that layer's room.
-- **Should a hasher have to come with a sample item?** Today only its name is saved. With another seed
-  under the same name, a restore succeeds and most added items are reported as new, which breaks
-  rule 1 with no warning. So does a merge of hashers that are `==` but hash differently. README.md
-  says to put a sample's hash in the name. Requiring one would change `Hasher` and the saved format.
 - **Should the filter notice a hash that uses fewer than 64 bits?** With a 32-bit one, ten million
   items made 24 times a target of 0.0001 while it was said to hold, which breaks rule 5. README.md
   warns of it. The alternative is for `Hasher` to state its width, so that the status can count it.
@@ -29,6 +25,8 @@
 5. While I'm told that the target holds, new items are mistaken for seen ones no more often than that.
 6. A filter that I saved can be restored, and is the same one. A damaged file is refused.
 7. My filter grows when it's full and has room to, and no call panics.
+8. A restore or a merge whose hasher gives its sample another hash than mine did is refused, and
+   changes nothing.
 
 ## Other rules
 - The status turns to `:ceiling_reached` as soon as the last layer that fits is full, even though the
@@ -38,6 +36,9 @@
 - The ceiling counts each layer's bits and 64 bytes for its record. It doesn't count the settings, the
   hasher, the bytes that `save` returns, a merge's short working lists, or the allocator's rounding,
   which can be a fifth of a small layer, and up to 2 MB for a large one.
+- Another sample's hash is refused with the same errors as another name: `:saved_with_other_hash` and
+  `:different_hash`. That includes the same function with another sample.
+- A version from before samples refuses what's saved now, with `:unknown_format`.
 - A restored filter has the settings that it was saved with. To raise its ceiling, merge it into an
   empty filter. If a layer was already overfilled, its extra errors count toward the target, and the
   status turns to `:ceiling_reached` when the last layer that fits is opened, and not when it's full.

@@ -12,7 +12,7 @@ import xxh
 fn hash_text(text: Str) -> u64 { xxh.xxh64(text) }
 
 fn main() {
-  hasher = Hasher { name: "xxh64 {hash_text("sample")}", hash: hash_text }
+  hasher = Hasher("xxh64", hash_text, sample: "sample")
   var seen = Filter.new(hasher, Settings { error_target: 0.001, max_bytes: 100_000_000 })
 
   for name in ["ann", "bob", "ann"] {
@@ -31,6 +31,7 @@ demo/main.stet also merges two filters and runs into the ceiling. Build it with
 
 | Call | What it does |
 |-|-|
+| `Hasher(name, hash, sample)` | Describes your hash (see below). |
 | `Filter.new(hasher, settings)` | Makes an empty filter, or fails with a `SettingsError`. |
 | `check(item)` | Says whether the item has been seen. |
 | `add(item)` | Says the same, and records the item. It never refuses one. |
@@ -52,9 +53,13 @@ demo/main.stet also merges two filters and runs into the ceiling. Build it with
 hash such as SipHash. The filter can't see either of these mistakes:
 - **Fewer than 64 bits.** A CRC-32 compiles, but after ten million items it makes 0.2% errors,
   whatever the target, and neither the status nor the estimate shows them.
-- **Another hash under the same name,** which would report your items as new. A restore can only
-  compare names, so put the hash of a fixed sample in the name, as above. A new function, seed or key
-  then changes the name too.
+- **Another hash that agrees on the sample,** which would report your items as new. A filter keeps
+  and saves its hasher's name and its sample's hash, and refuses a restore or a merge if either
+  differs. That catches a new function, seed or key, but two hashes that agree on the sample can't
+  be told apart. So choose a sample that's like your real items, and always give the same one.
+
+A filter that was saved before hashers had samples is restored on its name alone. It takes the
+sample's hash from the hasher that restores it, and is protected by that from its next save.
 
 **The status** is one of:
 - `:target_holds`.
@@ -92,15 +97,16 @@ filter is made of. They suppose that your hash returns, and that memory doesn't 
 - Otherwise it's `:target_holds` exactly when the estimate, and the sum of the rates worked out for
   the layers, both meet the target. Working out those rates is only tested, but the count that they
   start from is proved: how many of the possible probes a layer's bits would let through.
-- A merge is refused if the hashers aren't `==`, or any setting but `max_bytes` differs. A refused
-  merge changes nothing, and merging filters with identical hashers keeps every item of both. Hashers
-  can be `==` and still hash differently, as when they store Sets in different orders. Only their
-  names can tell those apart.
+- A merge is refused if the hash functions aren't `==`, if the names or the samples' hashes differ,
+  or if any setting but `max_bytes` does. A refused merge changes nothing, and merging filters with
+  identical hashers keeps every item of both. Functions can be `==` and still hash differently, as
+  when they store Sets in different orders. Only the name and the sample can tell those apart.
 - If the ceiling has room for both, a merge of matching filters succeeds, and leaves no layer past
   its limit unless one of them already had such a layer. If neither had, and a tighter ceiling makes
   a merge leave one, the status is `:ceiling_reached`.
 - What `save` returns is always restored by its hasher, as exactly the filter that was saved, and is
-  refused by a hasher with another name.
+  refused exactly when a hasher has another name, or gives its sample another hash. A restored
+  filter has the hasher that it was given.
 
 ## What's only tested
 - **The error target itself,** which needs a good hash and floats that no proof here follows. Tests
@@ -119,8 +125,8 @@ filter is made of. They suppose that your hash returns, and that memory doesn't 
   code holds these numbers to, and that valid settings stay inside those is only tested.
 - **Merging many filters.** test/many_shards.stet holds merging a thousand to twice the time that
   filling them took. Tests also check that a merge at the ceiling shares the items out among layers.
-- That a damaged file is refused, which merges are accepted without room for both filters, and that
-  merging the same filter again changes nothing.
+- That a damaged file is refused, that one from before samples is restored, which merges are accepted
+  without room for both filters, and that merging the same filter again changes nothing.
 
 Settings are checked at run time. So are a saved file's checksum, and that its layers have the right
 shapes and weights, and fit under its ceiling.

@@ -33,7 +33,8 @@ pub type Status = stack.Status
 // The user's hash. It should use all 64 bits, since items with the same hash can't be told apart.
 //
 // With any other hash, a filter's bits would have added items reported as new. The name and the
-// sample's hash are there to catch that.
+// sample's hash are saved with the filter to catch that, and both have to match in a restore or a
+// merge.
 pub type Hasher<Item> {
   pub readonly name: Text,
   pub readonly hash: fn(Item) -> u64,
@@ -60,7 +61,7 @@ pub fn Filter.add(edit self, item: Item) -> Answer { @stack.add(@key_of(item)) }
 // Adds all of the other filter's items. It needs the same hasher and settings, apart from
 // max_bytes. This filter keeps its own ceiling, and is unchanged if the call fails.
 pub fn Filter.merge(edit self, other: Filter<Item>) fails MergeError {
-  if other.hash != @hash { fail :different_hash }
+  if other.hash != @hash or other.sample_hash != @sample_hash { fail :different_hash }
   @stack.merge(other.stack)
 }
 
@@ -95,11 +96,11 @@ pub fn Filter.hasher(self) -> Hasher<Item> {
 }
 
 // Returns the filter and its settings as bytes, which are the same on every platform.
-pub fn Filter.save(self) -> List<u8> { saving.save(@stack) }
+pub fn Filter.save(self) -> List<u8> { saving.save(@stack, @sample_hash) }
 
 // Reads what `save` returned. The filter carries on as if it had never stopped.
 pub fn Filter.restore(hasher: Hasher<Item>, saved: [u8]) -> Filter<Item> fails RestoreError {
-  Filter.of(hasher, saving.restore(saved, hasher.name))
+  Filter.of(hasher, saving.restore(saved, hasher.name, hasher.sample_hash))
 }
 
 fn Filter.of(hasher: Hasher<Item>, take stack: Stack) -> Filter<Item> {

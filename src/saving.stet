@@ -1,4 +1,5 @@
-// The saved form of a filter: a tag, its Stack in Stet's binary format, and the CRC-32C of both.
+// The saved form of a filter: a tag, its sample's hash, its Stack in Stet's binary format, and the
+// CRC-32C of all three.
 //
 // The checksum matters because any bits make a plausible filter, and a lost bit would have an added
 // item reported as new.
@@ -7,8 +8,14 @@ import bytes
 import crc
 import ./stack { Stack }
 
-// The digit has to change if the bits that a key sets, or the shapes that settings give, ever do.
-const tag = "GMF1"
+// The digit has to change if this layout, the bits that a key sets, or the shapes that settings
+// give, ever do.
+const tag = "GMF2"
+
+// Filters with this tag were saved with no sample's hash.
+const first_tag = "GMF1"
+
+const sample_hash_size = 8
 const checksum_size = 4
 
 pub type RestoreError = unknown_format | damaged | saved_with_other_hash(Text)
@@ -18,25 +25,33 @@ RestoreError is Shown {
     match self {
       :unknown_format => "this isn't a saved filter, or it's from a later version"
       :damaged => "the saved filter is damaged or incomplete"
-      :saved_with_other_hash(name) => "the filter was saved with another hash, named {name}"
+      :saved_with_other_hash(name) => {
+        "the filter was saved by a hasher named {name}, and this one's name or sample's hash differs"
+      }
     }
   }
 }
 
-pub fn save(stack: Stack) -> List<u8> {
+pub fn save(stack: Stack, sample_hash: u64) -> List<u8> {
   var saved = copy tag.bytes
+  saved.put_le64(sample_hash)
   bytes.encode_to(stack, edit saved)
   saved.put_le32(crc.crc32c(0, saved))
   saved
 }
 
-pub fn restore(saved: [u8], hash_name: Str) -> Stack fails RestoreError {
-  if not saved.starts_with(tag) { fail :unknown_format }
+pub fn restore(saved: [u8], hash_name: Str, sample_hash: u64) -> Stack fails RestoreError {
+  has_sample = saved.starts_with(tag)
+  if not has_sample and not saved.starts_with(first_tag) { fail :unknown_format }
 
+  start = if has_sample { tag.size + sample_hash_size } else { first_tag.size }
   end = saved.size - checksum_size
-  if end < tag.size or saved.le32(end) != crc.crc32c(0, saved[..end]) { fail :damaged }
+  if end < start or saved.le32(end) != crc.crc32c(0, saved[..end]) { fail :damaged }
 
-  stack = bytes.try_decode<Stack>(saved[tag.size..end]) else fail :damaged
-  if stack.hash_name != hash_name { fail :saved_with_other_hash(stack.hash_name) }
+  stack = bytes.try_decode<Stack>(saved[start..end]) else fail :damaged
+  if stack.hash_name != hash_name or (has_sample and saved.le64(tag.size) != sample_hash) {
+    fail :saved_with_other_hash(stack.hash_name)
+  }
+
   stack
 }

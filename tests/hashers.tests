@@ -1,5 +1,6 @@
 // A filter's bits only make sense to the hash that set them, so any other has to be refused.
 import growing_filter { Filter, Hasher }
+import xxh
 import ./helpers { count_seen, hash_row, roomy, usual }
 
 fn seeded(seed: u64) -> Hasher<Int> { Hasher("xxh64", hash_row(_, seed), sample: -1) }
@@ -24,6 +25,19 @@ test "only the seed that a filter was made with can restore it or merge into it"
   if other_seed == seed { return }
   expect Filter.restore(seeded(other_seed), filter.save()) fails :saved_with_other_hash(_)
   expect filter.merge(Filter.new(seeded(other_seed), roomy)) fails :different_hash
+}
+
+fn hash_text(text: Str) -> u64 { xxh.xxh64(text) }
+
+// This wouldn't compile if a filter held on to its sample.
+shared type SharedFilter { seen: Filter<Str> }
+
+test "a filter of borrowed items outlives its sample" {
+  var sample = "sample".repeat(2)
+  filter = Filter.new(Hasher<Str>.new("xxh64", hash_text, sample), roomy)
+  sample.clear()
+  expect filter.hasher() == Hasher<Str>.new("xxh64", hash_text, sample: "samplesample")
+  _ = SharedFilter { seen: filter }
 }
 
 fn hash_with_first(row: Int, seeds: Set<u64>) -> u64 { hash_row(row, seeds.keys().first() else 0) }

@@ -19,17 +19,40 @@ test "a restored filter carries on as if it had never stopped" {
 
 // If this fails, the filters that users have saved would report their items as new, or be refused.
 test "a filter that the first version saved still has its items" {
-  expect filled(tiny, 0, 50).save() == first_version
-  expect count_seen(Filter.restore(hasher(), first_version), 0, 50) == 50
+  restored = Filter.restore(hasher(), first_version)
+  expect count_seen(restored, 0, 50) == 50
+  expect restored.save() == filled(tiny, 0, 50).save()
 }
+
+test "a filter that was saved with no sample goes by its name, until it's saved again" {
+  expect Filter.restore(
+    Hasher("other", identity, sample: 0),
+    first_version,
+  ) fails :saved_with_other_hash("identity")
+
+  restorer = Hasher("identity", identity, sample: each(0, 1, -1))
+  saved = Filter.restore(restorer, first_version).save()
+  expect count_seen(Filter.restore(restorer, saved), 0, 50) == 50
+  expect Filter.restore(Hasher("identity", shifted, sample: 0), saved) fails :saved_with_other_hash(
+    "identity"
+  )
+}
+
+fn shifted(n: Int) -> u64 { u64.wrap(n) +% 7 }
 
 test "another hash is refused" {
   other = Hasher("other", identity, sample: 0)
   expect Filter.restore(other, filled(tiny, 0, 5).save()) fails :saved_with_other_hash("identity")
 }
 
+test "the refusal of another hash makes sense when the names are equal" {
+  error = RestoreError.saved_with_other_hash("xxh64")
+  expect "{error}"
+    == "the filter was saved by a hasher named xxh64, and this one's name or sample's hash differs"
+}
+
 test "any flipped bit, lost end or extra byte is refused" {
-  saved = filled(tiny, 0, 60).save()
+  saved = if each(true, false) { filled(tiny, 0, 60).save() } else { copy first_version }
   for at in 0..saved.size {
     expected: RestoreError = if at < 4 { :unknown_format } else { :damaged }
     expect refusal(saved[..at]) == expected
