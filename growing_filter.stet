@@ -10,7 +10,7 @@ must not panic
 must terminate
 
 import splitmix
-import ./src/plan
+import ./src/plan { HashWidth }
 import ./src/saving
 import ./src/stack { Stack }
 
@@ -30,7 +30,7 @@ pub type Answer = stack.Answer
 //   ceiling, or the target is too strict for so many 64-bit hashes.
 pub type Status = stack.Status
 
-// The user's hash. It should use all 64 bits, since items with the same hash can't be told apart.
+// The user's hash. Items with the same hash can't be told apart, so a wider one makes fewer errors.
 //
 // With any other hash, a filter's bits would have added items reported as new. The name and the
 // sample's hash are saved with the filter to catch that, and both have to match in a restore or a
@@ -39,17 +39,22 @@ pub type Hasher<Item> {
   pub readonly name: Text,
   pub readonly hash: fn(Item) -> u64,
   pub readonly sample_hash: u64,
+  pub readonly width: Int,
 }
 
 // The sample is any item that you'll always give. Only its hash is kept, so it may be a borrow.
-pub fn Hasher.new(name: Str, take hash: fn(Item) -> u64, sample: Item) -> Hasher<Item> {
-  Hasher { name, hash, sample_hash: hash(sample) }
+//
+// The width is how many bits the hash has, such as 32 for a CRC-32. It's taken on trust, and a
+// filter refuses one that isn't from 1 to 64.
+pub fn Hasher.new(name: Str, take hash: fn(Item) -> u64, sample: Item, width: Int) -> Hasher<Item> {
+  Hasher { name, hash, sample_hash: hash(sample), width }
 }
 
-pub type Filter<Item> { hash: fn(Item) -> u64, sample_hash: u64, stack: Stack }
+pub type Filter<Item> { hash: fn(Item) -> u64, sample_hash: u64, width: HashWidth, stack: Stack }
 
 pub fn Filter.new(hasher: Hasher<Item>, settings: Settings) -> Filter<Item> fails SettingsError {
-  Filter.of(hasher, Stack(hasher.name, settings))
+  width = HashWidth.of(hasher.width) else fail :bad_hash_width
+  Filter.of(hasher, width, Stack(hasher.name, settings))
 }
 
 // Says whether an item has been added, without adding it.
@@ -61,7 +66,10 @@ pub fn Filter.add(edit self, item: Item) -> Answer { @stack.add(@key_of(item)) }
 // Adds all of the other filter's items. It needs the same hasher and settings, apart from
 // max_bytes. This filter keeps its own ceiling, and is unchanged if the call fails.
 pub fn Filter.merge(edit self, other: Filter<Item>) fails MergeError {
-  if other.hash != @hash or other.sample_hash != @sample_hash { fail :different_hash }
+  if other.hash != @hash or other.sample_hash != @sample_hash or other.width != @width {
+    fail :different_hash
+  }
+
   @stack.merge(other.stack)
 }
 
@@ -92,19 +100,21 @@ pub fn Filter.layer_count(self) -> Int { @stack.layers.size }
 pub fn Filter.settings(self) -> Settings { @stack.settings }
 
 pub fn Filter.hasher(self) -> Hasher<Item> {
-  Hasher { name: @stack.hash_name, hash: @hash, sample_hash: @sample_hash }
+  Hasher { name: @stack.hash_name, hash: @hash, sample_hash: @sample_hash, width: @width }
 }
 
 // Returns the filter and its settings as bytes, which are the same on every platform.
 pub fn Filter.save(self) -> List<u8> { saving.save(@stack, @sample_hash) }
 
-// Reads what `save` returned. The filter carries on as if it had never stopped.
+// Reads what `save` returned. The filter carries on as if it had never stopped. The width isn't
+// saved, so one that was stated wrongly can be put right here.
 pub fn Filter.restore(hasher: Hasher<Item>, saved: [u8]) -> Filter<Item> fails RestoreError {
-  Filter.of(hasher, saving.restore(saved, hasher.name, hasher.sample_hash))
+  width = HashWidth.of(hasher.width) else fail :bad_hash_width
+  Filter.of(hasher, width, saving.restore(saved, hasher.name, hasher.sample_hash))
 }
 
-fn Filter.of(hasher: Hasher<Item>, take stack: Stack) -> Filter<Item> {
-  Filter { hash: hasher.hash, sample_hash: hasher.sample_hash, stack }
+fn Filter.of(hasher: Hasher<Item>, width: HashWidth, take stack: Stack) -> Filter<Item> {
+  Filter { hash: hasher.hash, sample_hash: hasher.sample_hash, width, stack }
 }
 
 // Mixing lets a hash with patterns in it, such as a row number, work as well as any other.

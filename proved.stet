@@ -3,10 +3,16 @@
 import ./growing_filter { Filter, Hasher, Settings }
 
 // So what the other promises say of `sample_hash` is about the user's own hash and sample.
-pub fn a_hasher_is_as_asked(name: Str, take hash: fn(Int) -> u64, sample: Int) -> Hasher<Int> {
+pub fn a_hasher_is_as_asked(
+  name: Str,
+  take hash: fn(Int) -> u64,
+  sample: Int,
+  width: Int,
+) -> Hasher<Int> {
   claim result.name == name and identical(result.hash, hash) and result.sample_hash == hash(sample)
+  claim result.width == width
 
-  Hasher(name, hash, sample)
+  Hasher(name, hash, sample, width)
 }
 
 pub fn a_new_filter_is_empty(hasher: Hasher<Int>, settings: Settings, item: Int) -> Filter<Int> {
@@ -22,6 +28,8 @@ pub fn a_new_filter_is_as_asked(hasher: Hasher<Int>, settings: Settings) -> Filt
   claim if succeeds {
     identical(result.settings(), settings) and identical(result.hasher(), hasher)
   }
+
+  claim if not (1 <= hasher.width <= 64) { fails }
 
   Filter.new(hasher, settings)
 }
@@ -79,7 +87,10 @@ pub fn restoring_gives_what_was_saved(filter: Filter<Int>) -> Filter<Int> {
 
 pub fn restoring_with_another_hash_is_refused(filter: Filter<Int>, hasher: Hasher<Int>) {
   spec ours = filter.hasher()
-  claim succeeds == (hasher.name == ours.name and hasher.sample_hash == ours.sample_hash)
+  claim succeeds
+    == (hasher.name == ours.name
+      and hasher.sample_hash == ours.sample_hash
+      and 1 <= hasher.width <= 64)
 
   _ = Filter.restore(hasher, filter.save())
 }
@@ -87,6 +98,7 @@ pub fn restoring_with_another_hash_is_refused(filter: Filter<Int>, hasher: Hashe
 // This holds for any bytes, so a filter from before samples were saved gets this hasher's.
 pub fn a_restored_filter_has_the_given_hasher(hasher: Hasher<Int>, saved: [u8]) -> Filter<Int> {
   claim if succeeds { identical(result.hasher(), hasher) }
+  claim if not (1 <= hasher.width <= 64) { fails }
 
   Filter.restore(hasher, saved)
 }
@@ -114,6 +126,7 @@ pub fn merging_with_room_to_spare(edit filter: Filter<Int>, other: Filter<Int>) 
   spec is_alike = theirs.hash == ours.hash
     and theirs.name == ours.name
     and theirs.sample_hash == ours.sample_hash
+    and theirs.width == ours.width
     and other.settings().has_same_plan(settings)
   spec both = (old filter).memory_bytes() + other.memory_bytes()
   claim if not is_alike { fails } else if both <= settings.max_bytes { succeeds }

@@ -36,7 +36,7 @@ fn main() -> u8 {
     return 2
   }
 
-  hasher = Hasher("row number", row_hash, sample: 1)
+  hasher = Hasher("row number", row_hash, sample: 1, width: 64)
   settings = Settings { error_target: 0.001, max_bytes: 4 << 30 }
   var filter = Filter.new(hasher, settings), other = Filter.new(hasher, settings)
   timed("add {count} items", () => {

@@ -28,7 +28,7 @@ fn report(seen: Filter<Str>) {
 }
 
 fn main() {
-  hasher = Hasher("xxh64", hash_address, sample: "sample")
+  hasher = Hasher("xxh64", hash_address, sample: "sample", width: 64)
   settings = Settings { error_target: 0.001, max_bytes: 1_500_000 }
 
   Console.print("The first file has no duplicates.")

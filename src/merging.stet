@@ -7,7 +7,7 @@
 part of stack
 
 pub table MergeError | message: Str {
-  different_hash     | "the filters' hashers differ in name, function or sample's hash"
+  different_hash     | "the filters' hashers differ in name, function, width or sample's hash"
   different_settings | "the filters differ in error_target, initial_capacity or shards"
   ceiling_too_low    | "the other filter has grown larger than this one's max_bytes allows"
 }

@@ -26,6 +26,9 @@ const least_weight_limit = max_probe_weight.ceil_div(spare_words_per_probe)
 // Two items have the same 64-bit hash this often, so no filter can do better.
 pub const collision_rate = F64(1).ldexp(-64)
 
+// How many bits the user's hash has.
+pub type HashWidth = Int where 1 <= it <= 64
+
 pub data Settings {
   // The largest share of new items that may be mistaken for seen ones, such as 0.001.
   error_target: F64,
@@ -43,6 +46,7 @@ pub table SettingsError | message: Str {
   bad_initial_capacity  | "initial_capacity must be at least 1"
   bad_shards            | "shards must be at least 1"
   ceiling_too_low       | "the first layer doesn't fit: raise max_bytes, or lower initial_capacity"
+  bad_hash_width        | "the hasher's width must be from 1 to 64 bits"
 }
 
 SettingsError is Shown {

@@ -6,6 +6,7 @@
 
 import bytes
 import crc
+import ./plan { SettingsError }
 import ./stack { Stack }
 
 // The digit has to change if this layout, the bits that a key sets, or the shapes that settings
@@ -18,7 +19,7 @@ const first_tag = "GMF1"
 const sample_hash_size = 8
 const checksum_size = 4
 
-pub type RestoreError = unknown_format | damaged | saved_with_other_hash(Text)
+pub type RestoreError = unknown_format | damaged | saved_with_other_hash(Text) | bad_hash_width
 
 RestoreError is Shown {
   fn text(self) -> Text {
@@ -28,6 +29,7 @@ RestoreError is Shown {
       :saved_with_other_hash(name) => {
         "the filter was saved by a hasher named {name}, and this one's name or sample's hash differs"
       }
+      :bad_hash_width => SettingsError.bad_hash_width.text()
     }
   }
 }

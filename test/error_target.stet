@@ -106,8 +106,8 @@ fn pass_the_ceiling(hasher: Hasher<Int>, settings: Settings) {
 fn main() {
   for error_target in targets {
     for (initial_capacity, shards, hasher) in [
-      (1, 3, Hasher("high bits", high_bits, sample: 1)),
-      (1000, 1, Hasher("row number", row_number, sample: 1)),
+      (1, 3, Hasher("high bits", high_bits, sample: 1, width: 64)),
+      (1000, 1, Hasher("row number", row_number, sample: 1, width: 64)),
     ] {
       settings = Settings { error_target, max_bytes: 1 << 30, initial_capacity, shards }
       merge_shards(hasher, settings, overlap: 0)

@@ -7,7 +7,7 @@ const settings = Settings { error_target: 0.001, max_bytes: 20_000_000 }
 fn row_hash(row: Int) -> u64 { u64.wrap(row) }
 
 fn main() {
-  var filter = Filter.new(Hasher("row number", row_hash, sample: 1), settings)
+  var filter = Filter.new(Hasher("row number", row_hash, sample: 1, width: 64), settings)
   var added = 0, mistakes = 0
   while added < count and filter.status() == :target_holds {
     for row in added..added + 1000 { mistakes += Int(filter.add(row) == :probably_seen) }

@@ -12,7 +12,10 @@ const shard_sizes = [17_000, 24_000, 30_000]
 fn row_hash(row: Int) -> u64 { u64.wrap(row) }
 
 fn empty(max_bytes: Int = settings.max_bytes) -> Filter<Int> {
-  Filter.new(Hasher("row number", row_hash, sample: 1), Settings { ..settings, max_bytes })
+  Filter.new(Hasher("row number", row_hash, sample: 1, width: 64), Settings {
+    ..settings,
+    max_bytes,
+  })
 }
 
 fn merged(filters: [Filter<Int>], max_bytes: Int = settings.max_bytes) -> Filter<Int> {

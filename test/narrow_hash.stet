@@ -22,7 +22,7 @@ fn expect_report(filter: Filter<Int>, status: growing_filter.Status, low: F64, h
 }
 
 fn main() {
-  var filter = Filter.new(Hasher("xxh64, low half", low_bits, sample: -1), settings)
+  var filter = Filter.new(Hasher("xxh64, low half", low_bits, sample: -1, width: 32), settings)
   for row in 0..1_000_000 { _ = filter.add(row) }
   expect_report(filter, :target_holds, 0.00048, 0.00053)
 

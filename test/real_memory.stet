@@ -15,7 +15,7 @@ const slack_bytes = 10_000_000
 fn row_hash(row: Int) -> u64 { u64.wrap(row) }
 
 fn filled(from: Int, to: Int) -> Filter<Int> {
-  var filter = Filter.new(Hasher("row number", row_hash, sample: 1), settings)
+  var filter = Filter.new(Hasher("row number", row_hash, sample: 1, width: 64), settings)
   for row in from..to { _ = filter.add(row) }
   filter
 }

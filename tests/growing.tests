@@ -5,7 +5,7 @@ import ./helpers { count_seen, cramped, empty, filled, measured_error_rate, room
 fn hash_text(text: Str) -> u64 { xxh.xxh64(text) }
 
 test "an item is new until it's added" {
-  var filter = Filter.new(Hasher("xxh64", hash_text, sample: "sample"), roomy)
+  var filter = Filter.new(Hasher("xxh64", hash_text, sample: "sample", width: 64), roomy)
   item = each("", "ann@example.com")
   expect filter.check(item) == :definitely_new
   expect filter.add(item) == :definitely_new

@@ -3,7 +3,7 @@ import growing_filter { Filter, Hasher }
 import xxh
 import ./helpers { count_seen, hash_row, roomy, usual }
 
-fn seeded(seed: u64) -> Hasher<Int> { Hasher("xxh64", hash_row(_, seed), sample: -1) }
+fn seeded(seed: u64) -> Hasher<Int> { Hasher("xxh64", hash_row(_, seed), sample: -1, width: 64) }
 
 test "a restore with another seed under the same name is refused" {
   var filter = Filter.new(seeded(0), usual)
@@ -34,9 +34,9 @@ shared type SharedFilter { seen: Filter<Str> }
 
 test "a filter of borrowed items outlives its sample" {
   var sample = "sample".repeat(2)
-  filter = Filter.new(Hasher<Str>.new("xxh64", hash_text, sample), roomy)
+  filter = Filter.new(Hasher<Str>.new("xxh64", hash_text, sample, width: 64), roomy)
   sample.clear()
-  expect filter.hasher() == Hasher<Str>.new("xxh64", hash_text, sample: "samplesample")
+  expect filter.hasher() == Hasher<Str>.new("xxh64", hash_text, sample: "samplesample", width: 64)
   _ = SharedFilter { seen: filter }
 }
 
@@ -44,7 +44,7 @@ fn hash_with_first(row: Int, seeds: Set<u64>) -> u64 { hash_row(row, seeds.keys(
 
 // Sets are == whatever their order, so these functions can be == and still hash differently.
 fn seeded_by_first(seeds: [u64]) -> Hasher<Int> {
-  Hasher("xxh64", hash_with_first(_, Set.of(seeds)), sample: -1)
+  Hasher("xxh64", hash_with_first(_, Set.of(seeds)), sample: -1, width: 64)
 }
 
 test "a merge of hashes that are == but hash differently is refused, and changes nothing" {

@@ -14,7 +14,7 @@ pub fn hash_row(row: Int, seed: u64) -> u64 { xxh.xxh64("member{row}@example.com
 // Real hashes have fewer patterns, so this one is a harder test.
 pub fn identity(n: Int) -> u64 { u64.wrap(n) }
 
-pub fn hasher() -> Hasher<Int> { Hasher("identity", identity, sample: 0) }
+pub fn hasher() -> Hasher<Int> { Hasher("identity", identity, sample: 0, width: 64) }
 
 pub fn empty(settings: Settings) -> Filter<Int> { Filter.new(hasher(), settings) }
 

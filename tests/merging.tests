@@ -117,7 +117,10 @@ test "raising the ceiling doesn't hide errors that are already over the target" 
 fn doubled(n: Int) -> u64 { u64.wrap(n) *% 2 }
 
 test "another hash is refused, even under the same name" {
-  other = each(Hasher("other", identity, sample: 0), Hasher("identity", doubled, sample: 0))
+  other = each(
+    Hasher("other", identity, sample: 0, width: 64),
+    Hasher("identity", doubled, sample: 0, width: 64),
+  )
   var filter = empty(roomy)
   expect filter.merge(Filter.new(other, roomy)) fails :different_hash
 }

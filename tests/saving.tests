@@ -26,22 +26,23 @@ test "a filter that the first version saved still has its items" {
 
 test "a filter that was saved with no sample goes by its name, until it's saved again" {
   expect Filter.restore(
-    Hasher("other", identity, sample: 0),
+    Hasher("other", identity, sample: 0, width: 64),
     first_version,
   ) fails :saved_with_other_hash("identity")
 
-  restorer = Hasher("identity", identity, sample: each(0, 1, -1))
+  restorer = Hasher("identity", identity, sample: each(0, 1, -1), width: 64)
   saved = Filter.restore(restorer, first_version).save()
   expect count_seen(Filter.restore(restorer, saved), 0, 50) == 50
-  expect Filter.restore(Hasher("identity", shifted, sample: 0), saved) fails :saved_with_other_hash(
-    "identity"
-  )
+  expect Filter.restore(
+    Hasher("identity", shifted, sample: 0, width: 64),
+    saved,
+  ) fails :saved_with_other_hash("identity")
 }
 
 fn shifted(n: Int) -> u64 { u64.wrap(n) +% 7 }
 
 test "another hash is refused" {
-  other = Hasher("other", identity, sample: 0)
+  other = Hasher("other", identity, sample: 0, width: 64)
   expect Filter.restore(other, filled(tiny, 0, 5).save()) fails :saved_with_other_hash("identity")
 }
 
