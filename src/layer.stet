@@ -18,6 +18,9 @@ pub const full_weight = 64 * 64 * 64 * 64
 // The most that one probe adds to a layer's weight.
 pub const max_probe_weight = full_weight - 60 * 60 * 60 * 60
 
+// How many bits a probe has on average, since its four draws may repeat one.
+const bits_per_probe = 64.0 * (1.0 - (63.0 / 64.0).powi(4))
+
 // That's 2 TiB. The weight of a larger layer might not fit in an Int.
 pub const max_word_count = 1 << 38
 
@@ -53,12 +56,30 @@ pub fn Shape.has_room_for_an_item(self) -> Bool {
   @is_in_range() and Int(@probe_count) * max_probe_weight <= @weight_limit()
 }
 
-pub type Layer { pub readonly shape: Shape, words: List<u64>, pub readonly weight: Int }
-  where words.size == shape.word_count
+pub type Layer {
+  pub readonly shape: Shape,
+  words: List<u64>,
+  pub readonly weight: Int,
+  pub readonly bits_set: Int,
+} where words.size == shape.word_count
+  claim @shape.is_in_range()
+  claim @weight == @words.sum(weight_of)
+  claim @bits_set == @words.sum(word => word.count_ones())
+
+pub Layer is Bytes {
+  version = 2
+
+  fn upgrade(take old: LayerV1) -> Layer {
+    bits_set = old.words.sum(word => word.count_ones())
+    Layer { shape: old.shape, words: take old.words, weight: old.weight, bits_set }
+  }
+}
+
+type LayerV1 { shape: Shape, words: List<u64>, weight: Int } where words.size == shape.word_count
   claim @shape.is_in_range()
   claim @weight == @words.sum(weight_of)
 
-pub Layer is Bytes
+pub LayerV1 is Bytes
 
 pub fn Layer.new(shape: Shape) -> Layer {
   require shape.has_room_for_an_item()
@@ -67,7 +88,7 @@ pub fn Layer.new(shape: Shape) -> Layer {
     every key: u64 { not result.records(key) }
   }
 
-  Layer { shape, words: List.filled(shape.word_count, u64(0)), weight: 0 }
+  Layer { shape, words: List.filled(shape.word_count, u64(0)), weight: 0, bits_set: 0 }
 }
 
 // A key is an item's hash, whose bits have been well mixed.
@@ -95,6 +116,7 @@ pub fn Layer.add(edit self, key: u64) {
     proof probe_adds_little(before, probe.mask)
     @words[probe.index] = before | probe.mask
     @weight += weight_of(before | probe.mask) - weight_of(before)
+    @bits_set += (before | probe.mask).count_ones() - before.count_ones()
   }
 }
 
@@ -103,13 +125,15 @@ pub fn Layer.merge(edit self, other: Layer) {
   require other.shape == @shape
   claim @covers(old self) and @covers(other) and @weight == (old self).weight_with(other)
 
-  var weight = 0
+  var weight = 0, bits_set = 0
   for index, word in other.words {
     @words[index] |= word
     weight += weight_of(@words[index])
+    bits_set += @words[index].count_ones()
   }
 
   @weight = weight
+  @bits_set = bits_set
 }
 
 // The weight that `merge` would leave.
@@ -164,6 +188,16 @@ pub fn Layer.is_overfull(self) -> Bool {
 
 // The chance that the layer has a random key.
 pub fn Layer.error_rate(self) -> F64 { @pass_rate().powi(@shape.probe_count) }
+
+// How many different keys it was given. Unlike the weight, the count of bits doesn't depend on how
+// they fell among the words, so this is close however few there are. It's infinite once every bit
+// is set.
+pub fn Layer.added_keys(self) -> F64 {
+  bit_count = 64.0 * F64(@words.size)
+  bit_count / @bits_per_key() * -(-F64(@bits_set) / bit_count).log1p()
+}
+
+pub fn Layer.bits_per_key(self) -> F64 { bits_per_probe * F64(@shape.probe_count) }
 
 // Roughly how many keys it has because they were added, or share probes with one that was. It's
 // infinite once every bit is set.

@@ -57,3 +57,24 @@ test "the estimate counts the keys that share their probes with an added one" {
   // The weight overstates the share of bits that are set, since fuller words count for more.
   expect 1.0 <= layer.estimated_keys() / F64(count) <= 1.1
 }
+
+test "a layer knows how many keys it was given, from the first one to far past its limit" {
+  probe_count = each(u8(1), 4, 14)
+  var layer = Layer(Shape { ..shape, word_count: 2000, probe_count })
+  expect layer.added_keys() == 0.0
+
+  for count in 1..=50_000 / Int(probe_count) {
+    layer.add(key_of(count))
+    deviation = (F64(count) / layer.bits_per_key()).sqrt()
+    expect (layer.added_keys() - F64(count)).abs() <= 4.0 * deviation
+  }
+}
+
+test "merged layers count the keys that they share once" {
+  var layer = Layer(shape), other = Layer(shape), both = Layer(shape)
+  for n in 0..600 { layer.add(key_of(n)) }
+  for n in 300..900 { other.add(key_of(n)) }
+  for n in 0..900 { both.add(key_of(n)) }
+  layer.merge(other)
+  expect layer.added_keys() == both.added_keys()
+}

@@ -20,7 +20,7 @@ pub type Stack {
   claim every layer in @layers { @settings.shape(layer.shape.level) == layer.shape }
 
 // Reading one tests its claims.
-pub Stack is Bytes
+pub Stack is Bytes { is_saved = true }
 
 pub fn Stack.new(hash_name: Str, settings: Settings) -> Stack fails SettingsError {
   claim succeeds == (settings.first_shape() succeeds)
