@@ -11,9 +11,6 @@
   may count as another shard. One that added 10,000 items between merges of a slower one lost its
   target at the 24th, and made five times the errors by the 100th. The status reports it. The
   alternative is never to add items to a layer that a merge brought, which wastes that layer's room.
-- **Should the filter notice a hash that uses fewer than 64 bits?** With a 32-bit one, ten million
-  items made 24 times a target of 0.0001 while it was said to hold, which breaks rule 5. README.md
-  warns of it. The alternative is for `Hasher` to state its width, so that the status can count it.
 - **Should the ceiling count the allocator's rounding?** It doesn't, and 2,000 layers of 48 kB took
   22% more than was reported. Counting it would tie the ceiling to one allocator.
 
@@ -22,7 +19,8 @@
 2. Adding something that's already reported as seen changes nothing.
 3. My filter never takes more memory than its ceiling.
 4. At the ceiling, my items are still accepted, and I'm told that the target no longer holds.
-5. While I'm told that the target holds, new items are mistaken for seen ones no more often than that.
+5. While I'm told that the target holds, new items are mistaken for seen ones no more often than that,
+   given a good hash of the width that I stated.
 6. A filter that I saved can be restored, and is the same one. A damaged file is refused.
 7. My filter grows when it's full and has room to, and no call panics.
 8. A restore or a merge whose hasher gives its sample another hash than mine did is refused, and
@@ -33,6 +31,10 @@
   estimate may stay under the target for a while.
 - The status goes by the sum of the layers' error rates, which is a little over the estimate. So after
   too many merges, it can be `:target_missed` while the estimate is still under the target.
+- With under 64 bits, the status also allows four standard deviations for chance. So it can give up the
+  target early: by about 0.1% of it at 32 bits and 0.001, and after one item with only a few bits.
+- A width outside 1 to 64 is refused with `:bad_hash_width`, before anything else is looked at. A merge
+  of unequal widths is refused with `:different_hash`.
 - The ceiling counts each layer's bits and 64 bytes for its record. It doesn't count the settings, the
   hasher, the bytes that `save` returns, a merge's short working lists, or the allocator's rounding,
   which can be a fifth of a small layer, and up to 2 MB for a large one.

@@ -12,7 +12,7 @@ import xxh
 fn hash_text(text: Str) -> u64 { xxh.xxh64(text) }
 
 fn main() {
-  hasher = Hasher("xxh64", hash_text, sample: "sample")
+  hasher = Hasher("xxh64", hash_text, sample: "sample", width: 64)
   var seen = Filter.new(hasher, Settings { error_target: 0.001, max_bytes: 100_000_000 })
 
   for name in ["ann", "bob", "ann"] {
@@ -31,7 +31,7 @@ demo/main.stet also merges two filters and runs into the ceiling. Build it with
 
 | Call | What it does |
 |-|-|
-| `Hasher(name, hash, sample)` | Describes your hash (see below). |
+| `Hasher(name, hash, sample, width)` | Describes your hash (see below). |
 | `Filter.new(hasher, settings)` | Makes an empty filter, or fails with a `SettingsError`. |
 | `check(item)` | Says whether the item has been seen. |
 | `add(item)` | Says the same, and records the item. It never refuses one. |
@@ -51,8 +51,10 @@ demo/main.stet also merges two filters and runs into the ceiling. Build it with
 
 **The hash** is yours, and items can be of any type. If strangers choose the items, use a keyed
 hash such as SipHash. The filter can't see either of these mistakes:
-- **Fewer than 64 bits.** A CRC-32 compiles, but after ten million items it makes 0.2% errors,
-  whatever the target, and neither the status nor the estimate shows them.
+- **A wrong width.** The width is how many bits the hash has, from 1 to 64, and it's taken on trust.
+  The estimate and the status count equal hashes by it: ten million items with a 32-bit hash make
+  0.2% errors, whatever the target. If you state too many bits, neither shows them. A restore takes
+  the width from the hasher that it's given, so that a wrong one can be put right.
 - **Another hash that agrees on the sample,** which would report your items as new. A filter keeps
   and saves its hasher's name and its sample's hash, and refuses a restore or a merge if either
   differs. That catches a new function, seed or key, but two hashes that agree on the sample can't
@@ -67,7 +69,7 @@ sample's hash from the hasher that restores it, and is protected by that from it
   and forgets none, but its error rate climbs toward 1.
 - `:target_missed`: the layers' error rates add up to more than the target for another reason. You
   merged more than `shards` allows for (see below), or merged a filter that was overfilled under a
-  lower ceiling, or the target is so strict that equal 64-bit hashes break it.
+  lower ceiling, or the hash is too narrow for so many items at this target.
 
 **Merging** needs the same hasher and settings, apart from `max_bytes`. Full layers are kept side by
 side while they fit, so the result can take the memory and the lookup time of both filters. Merge
@@ -95,18 +97,19 @@ filter is made of. They suppose that your hash returns, and that memory doesn't 
   is past its limit. Adding never clears it. No filter reports it while it takes at most a third of
   its ceiling and at most 1 TiB.
 - Otherwise it's `:target_holds` exactly when the estimate, and the sum of the rates worked out for
-  the layers, both meet the target. Working out those rates is only tested, but the count that they
-  start from is proved: how many of the possible probes a layer's bits would let through.
-- A merge is refused if the hash functions aren't `==`, if the names or the samples' hashes differ,
-  or if any setting but `max_bytes` does. A refused merge changes nothing, and merging filters with
-  identical hashers keeps every item of both. Functions can be `==` and still hash differently, as
-  when they store Sets in different orders. Only the name and the sample can tell those apart.
+  the layers, both meet the target. Working out those rates is only tested, but the counts that they
+  start from are proved: how many bits a layer has set, and how many of the possible probes those
+  would let through.
+- A merge is refused if the hash functions aren't `==`, if the names, widths or samples' hashes
+  differ, or if any setting but `max_bytes` does. A refused merge changes nothing, and merging filters
+  with identical hashers keeps every item of both. Functions can be `==` and still hash differently,
+  as when they store Sets in different orders. Only the name and the sample can tell those apart.
 - If the ceiling has room for both, a merge of matching filters succeeds, and leaves no layer past
   its limit unless one of them already had such a layer. If neither had, and a tighter ceiling makes
   a merge leave one, the status is `:ceiling_reached`.
 - What `save` returns is always restored by its hasher, as exactly the filter that was saved, and is
-  refused exactly when a hasher has another name, or gives its sample another hash. A restored
-  filter has the hasher that it was given.
+  refused exactly when a hasher has another name, another sample's hash, or a width outside 1 to 64.
+  No filter is made with such a width. A restored filter has the hasher that it was given.
 
 ## What's only tested
 - **The error target itself,** which needs a good hash and floats that no proof here follows. Tests
@@ -116,6 +119,9 @@ filter is made of. They suppose that your hash returns, and that memory doesn't 
   about 10^-6.
 - **The estimate.** It's within 3% of those counts, beyond sampling error. It can be too high if
   merged filters had many of the same items, since it counts their shared errors twice.
+- **Narrow hashes.** At each width up to 16, tests/widths.tests checks every possible hash, and holds
+  the status to the exact error rate. test/narrow_hash.stet runs ten million items at 32 bits. Tests
+  also check that the width changes neither the bits, the growth nor which targets are accepted.
 - **Real memory.** Growing and restoring allocate no more than the reported figure and the hasher's
   name. On Linux, test/real_memory.stet also holds a process's peak to within 10 MB of it, merges
   included, with up to 280 MB of filters in a few dozen layers. With thousands of small layers, the

@@ -27,7 +27,7 @@ pub type Answer = stack.Answer
 // - :ceiling_reached means that the filter needed another layer, and max_bytes left no room for it.
 // - :target_missed means that the layers' error rates add up to more than the target anyway. More
 //   filters were merged than `shards` allowed for, one of them was overfilled under a lower
-//   ceiling, or the target is too strict for so many 64-bit hashes.
+//   ceiling, or the hash is too narrow for so many items at this target.
 pub type Status = stack.Status
 
 // The user's hash. Items with the same hash can't be told apart, so a wider one makes fewer errors.
@@ -79,14 +79,14 @@ pub fn Filter.status(self) -> Status {
   claim (result == :ceiling_reached) == @stack.needs_higher_ceiling()
   claim if result != :ceiling_reached {
     (result == :target_holds)
-      == (@estimated_error_rate() <= target and @stack.error_rate().at_most <= target)
+      == (@estimated_error_rate() <= target and @stack.error_rate(@width).at_most <= target)
   }
 
-  @stack.status()
+  @stack.status(@width)
 }
 
 // The chance, from 0 to 1, that a new item would now be mistaken for a seen one.
-pub fn Filter.estimated_error_rate(self) -> F64 { @stack.error_rate().estimate }
+pub fn Filter.estimated_error_rate(self) -> F64 { @stack.error_rate(@width).estimate }
 
 // The memory that the layers take, which is never more than max_bytes.
 pub fn Filter.memory_bytes(self) -> Int {

@@ -4,7 +4,10 @@ part merging
 
 import bytes { Bytes }
 import ./layer { Layer, Shape }
-import ./plan { Settings, SettingsError }
+import ./plan { HashWidth, Settings, SettingsError }
+
+// How far above its expected rate a narrow hash's true one is taken to be, at worst.
+const allowed_deviations = 4.0
 
 pub type Answer = definitely_new | probably_seen
 
@@ -140,35 +143,51 @@ pub data ErrorRate {
   // The rate if the layers' errors are independent. They nearly are, but a key makes related probes
   // in every layer.
   estimate: F64,
-  // The sum of the layers' rates, which the true one can't exceed however they're related.
+  // The sum of the layers' rates, which the true one can't exceed however they're related. For a
+  // narrow hash, it also allows for chance.
   at_most: F64,
 }
 
-pub fn Stack.error_rate(self) -> ErrorRate {
-  var estimate = 0.0, at_most = 0.0
+pub fn Stack.error_rate(self, width: HashWidth) -> ErrorRate {
+  // How much more often two items have the same hash than they would with 64 bits.
+  narrowing = F64(1).ldexp(-width) - plan.collision_rate
+
+  var estimate = 0.0, at_most = 0.0, variance = 0.0
   for layer in @layers {
     // However strict a layer is, a new item may have the same probes as one that's in it.
     collisions = layer.estimated_keys() * plan.collision_rate
     rate = min(layer.error_rate() + collisions, 1.0)
+
+    if width < 64 {
+      // A key is only added if no layer has it, so the layers' hashes don't overlap.
+      equal_hashes = min(layer.added_keys() * narrowing, 1.0)
+      estimate = min(estimate + equal_hashes, 1.0)
+      at_most += equal_hashes
+
+      // With few hashes, it matters just how many pass by chance, and how close the count of keys
+      // is.
+      variance += (rate + equal_hashes / layer.bits_per_key()) * narrowing
+    }
+
     estimate += (1.0 - estimate) * rate
     at_most += rate
   }
 
-  ErrorRate { estimate, at_most }
+  ErrorRate { estimate, at_most: at_most + allowed_deviations * variance.sqrt() }
 }
 
 fn ErrorRate.meets(self, target: F64) -> Bool { @estimate <= target and @at_most <= target }
 
-pub fn Stack.status(self) -> Status {
+pub fn Stack.status(self, width: HashWidth) -> Status {
   claim (result == :ceiling_reached) == @needs_higher_ceiling()
   claim if result != :ceiling_reached {
     (result == :target_holds)
-      == (@error_rate().estimate <= @settings.error_target
-        and @error_rate().at_most <= @settings.error_target)
+      == (@error_rate(width).estimate <= @settings.error_target
+        and @error_rate(width).at_most <= @settings.error_target)
   }
 
   if @is_out_of_room() { return :ceiling_reached }
-  if @error_rate().meets(@settings.error_target) { :target_holds } else { :target_missed }
+  if @error_rate(width).meets(@settings.error_target) { :target_holds } else { :target_missed }
 }
 
 // An overfull layer may have come from a filter with a lower ceiling, so it isn't enough by itself.
