@@ -1,0 +1,46 @@
+// What the status says of a filter that has an overfilled layer, and no room to open another.
+import growing_filter { Filter, Hasher, Settings }
+import ./helpers { hash_row, usual }
+
+fn under(max_bytes: Int, shards: Int = usual.shards) -> Filter<Int> {
+  hasher = Hasher("xxh64", hash_row(_, 0), sample: -1, width: 64)
+  Filter.new(hasher, Settings { ..usual, max_bytes, shards })
+}
+
+fn add_rows(edit filter: Filter<Int>, from: Int, to: Int) {
+  for row in from..to { _ = filter.add(row) }
+}
+
+fn with_doubled_ceiling(rows: Int) -> Filter<Int> {
+  var small = under(1_000_000), large = under(2_100_000)
+  add_rows(edit small, 0, rows)
+  large.merge(small)
+  large
+}
+
+test "after doubling the ceiling, the target holds until the new layer fills" {
+  var filter = with_doubled_ceiling(360_000)
+  add_rows(edit filter, 360_000, 360_001)
+  expect filter.status() == :target_holds and filter.memory_bytes() == 2_024_448
+  add_rows(edit filter, 360_001, 690_000)
+  expect filter.status() == :target_holds and filter.memory_bytes() == 2_024_448
+  add_rows(edit filter, 690_000, 750_000)
+  expect filter.status() == :ceiling_reached and filter.memory_bytes() == 2_024_448
+}
+
+test "doubling the ceiling doesn't help once the errors are over the target" {
+  var filter = with_doubled_ceiling(450_000)
+  expect filter.status() == :target_missed and filter.estimated_error_rate().to_fixed(4) == "0.0019"
+  expect filter.add(450_000) == :definitely_new and filter.status() == :ceiling_reached
+}
+
+test "twelve shards in the room for four reach the ceiling" {
+  var filter = under(170_000, shards: 12)
+  for shard in 0..12 {
+    var other = under(170_000, shards: 12)
+    add_rows(edit other, shard * 10_000, (shard + 1) * 10_000)
+    filter.merge(other)
+  }
+
+  expect filter.status() == :ceiling_reached
+}
