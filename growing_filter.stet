@@ -76,11 +76,17 @@ pub fn Filter.merge(edit self, other: Filter<Item>) fails MergeError {
 // Says whether the error target still holds. The filter goes on working either way.
 pub fn Filter.status(self) -> Status {
   spec target = @settings().error_target
-  claim (result == :ceiling_reached) == @stack.needs_higher_ceiling()
-  claim if result != :ceiling_reached {
-    (result == :target_holds)
-      == (@estimated_error_rate() <= target and @stack.error_rate(@width).at_most <= target)
+  spec is_within_target =
+    @estimated_error_rate() <= target and @stack.error_rate(@width).at_most <= target
+
+  // Whatever the filter has been through, its user isn't told to stop while it can go on.
+  claim if @stack.has_layer_with_room() and is_within_target {
+    result == :target_holds
+  } else {
+    (result == :ceiling_reached) == @stack.needs_higher_ceiling()
   }
+
+  claim if result != :ceiling_reached { (result == :target_holds) == is_within_target }
 
   @stack.status(@width)
 }
