@@ -25,6 +25,8 @@
 7. My filter grows when it's full and has room to, and no call panics.
 8. A restore or a merge whose hasher gives its sample another hash than mine did is refused, and
    changes nothing.
+9. I'm never told that the ceiling is reached while a layer has room and the errors are within the
+   target. Once I've been told, adding never clears it.
 
 ## Other rules
 - The status turns to `:ceiling_reached` as soon as the last layer that fits is full, even though the
@@ -42,11 +44,9 @@
   `:different_hash`. That includes the same function with another sample.
 - A version from before samples refuses what's saved now, with `:unknown_format`.
 - A restored filter has the settings that it was saved with. To raise its ceiling, merge it into an
-  empty filter. If a layer was already overfilled, its extra errors count toward the target, and the
-  status turns to `:ceiling_reached` when the last layer that fits is opened, and not when it's full.
-- A merge with no room to keep layers side by side combines the emptiest of a size, and reports
-  `:ceiling_reached`. It's refused for its size only if even that wouldn't fit, which takes a filter
-  with a higher ceiling.
+  empty filter. If a layer was already overfilled, its extra errors count toward the target.
+- A merge with no room to keep layers side by side combines the emptiest of a size. It's refused
+  for its size only if even that wouldn't fit, which takes a filter with a higher ceiling.
 - Merging the same filter twice changes nothing the second time. If it has grown in between, it may
   count as another shard.
 - Layers that share many items have their errors counted twice. So after such merges, the estimate can

@@ -64,9 +64,10 @@ A filter that was saved before hashers had samples is restored on its name alone
 sample's hash from the hasher that restores it, and is protected by that from its next save.
 
 **The status** is one of:
-- `:target_holds`.
-- `:ceiling_reached`: the filter needed another layer and had no room for it. It still takes items
-  and forgets none, but its error rate climbs toward 1.
+- `:target_holds`. You always get this while some layer has room and the errors are within the target.
+- `:ceiling_reached`: there's no room for another layer, and either every layer is full, or one was
+  overfilled and the errors are over the target. The filter still takes items and forgets none, but
+  its error rate climbs toward 1.
 - `:target_missed`: the layers' error rates add up to more than the target for another reason. You
   merged more than `shards` allows for (see below), or merged a filter that was overfilled under a
   lower ceiling, or the hash is too narrow for so many items at this target.
@@ -93,20 +94,24 @@ filter is made of. They suppose that your hash returns, and that memory doesn't 
 - `add` opens a layer exactly when a new item finds them all full, and one that's twice the largest
   would fit under the ceiling and within 2 TiB. It takes a layer past its limit only when all are
   full and no other fits.
-- The status is `:ceiling_reached` exactly when no other layer fits, and either all are full or one
-  is past its limit. Adding never clears it. No filter reports it while it takes at most a third of
-  its ceiling and at most 1 TiB.
-- Otherwise it's `:target_holds` exactly when the estimate, and the sum of the rates worked out for
-  the layers, both meet the target. Working out those rates is only tested, but the counts that they
-  start from are proved: how many bits a layer has set, and how many of the possible probes those
-  would let through.
+- The status is `:target_holds` whenever some layer has room and the errors are within the target,
+  whatever the filter has been through. "Within" means that the estimate, and the sum of the rates
+  worked out for the layers, both meet it. Working out those rates is only tested, but the counts
+  that they start from are proved: how many bits a layer has set, and how many of the possible
+  probes those would let through.
+- In any other state, it's `:ceiling_reached` exactly when no other layer fits, and either all are
+  full or one is past its limit. Failing that, it's `:target_holds` exactly when the errors are
+  within the target. No filter reports the ceiling while it takes at most a third of it, and at most
+  1 TiB.
+- Adding never clears `:ceiling_reached` if every layer is full. If one has room, adding could only
+  clear it by lowering the errors. That it never lowers them is only tested.
 - A merge is refused if the hash functions aren't `==`, if the names, widths or samples' hashes
   differ, or if any setting but `max_bytes` does. A refused merge changes nothing, and merging filters
   with identical hashers keeps every item of both. Functions can be `==` and still hash differently,
   as when they store Sets in different orders. Only the name and the sample can tell those apart.
 - If the ceiling has room for both, a merge of matching filters succeeds, and leaves no layer past
   its limit unless one of them already had such a layer. If neither had, and a tighter ceiling makes
-  a merge leave one, the status is `:ceiling_reached`.
+  a merge leave one, no other layer fits, so the status isn't `:target_missed`.
 - What `save` returns is always restored by its hasher, as exactly the filter that was saved, and is
   refused exactly when a hasher has another name, another sample's hash, or a width outside 1 to 64.
   No filter is made with such a width. A restored filter has the hasher that it was given.

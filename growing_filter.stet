@@ -24,7 +24,8 @@ pub type MergeError = stack.MergeError
 pub type Answer = stack.Answer
 
 // :target_holds, or else why it doesn't:
-// - :ceiling_reached means that the filter needed another layer, and max_bytes left no room for it.
+// - :ceiling_reached means that max_bytes leaves no room for another layer, and that either every
+//   layer is full, or one was overfilled and the errors are over the target.
 // - :target_missed means that the layers' error rates add up to more than the target anyway. More
 //   filters were merged than `shards` allowed for, one of them was overfilled under a lower
 //   ceiling, or the hash is too narrow for so many items at this target.
@@ -75,18 +76,14 @@ pub fn Filter.merge(edit self, other: Filter<Item>) fails MergeError {
 
 // Says whether the error target still holds. The filter goes on working either way.
 pub fn Filter.status(self) -> Status {
-  spec target = @settings().error_target
-  spec is_within_target =
-    @estimated_error_rate() <= target and @stack.error_rate(@width).at_most <= target
-
   // Whatever the filter has been through, its user isn't told to stop while it can go on.
-  claim if @stack.has_layer_with_room() and is_within_target {
+  claim if @has_room() and @is_within_target() {
     result == :target_holds
   } else {
     (result == :ceiling_reached) == @stack.needs_higher_ceiling()
   }
 
-  claim if result != :ceiling_reached { (result == :target_holds) == is_within_target }
+  claim if result != :ceiling_reached { (result == :target_holds) == @is_within_target() }
 
   @stack.status(@width)
 }
@@ -125,3 +122,12 @@ fn Filter.of(hasher: Hasher<Item>, width: HashWidth, take stack: Stack) -> Filte
 
 // Mixing lets a hash with patterns in it, such as a row number, work as well as any other.
 fn Filter.key_of(self, item: Item) -> u64 { splitmix.mix(@hash(item)) }
+
+// Whether some layer can take another item and keep to its share of the target.
+pub spec fn Filter.has_room(self) -> Bool { @stack.has_layer_with_room() }
+
+// Whether the estimate, and the sum of the layers' rates, both meet the target.
+pub spec fn Filter.is_within_target(self) -> Bool {
+  target = @settings().error_target
+  @estimated_error_rate() <= target and @stack.error_rate(@width).at_most <= target
+}

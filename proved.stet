@@ -73,8 +73,13 @@ pub fn the_ceiling_is_never_reached_early(filter: Filter<Int>) -> Bool {
 }
 
 // A user who has been told that the target is lost isn't told otherwise by adding more.
+//
+// The claim leaves one way out, which is for the errors to fall as an item is added. Ruling that
+// out takes `ln` and `sqrt`, which no proof here follows, so src/stack.tests checks it.
 pub fn the_ceiling_stays_reached(edit filter: Filter<Int>, item: Int) {
-  claim if (old filter).status() == :ceiling_reached { filter.status() == :ceiling_reached }
+  claim if (old filter).status() == :ceiling_reached and filter.status() != :ceiling_reached {
+    (old filter).has_room() and not (old filter).is_within_target() and filter.is_within_target()
+  }
 
   _ = filter.add(item)
 }

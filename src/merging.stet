@@ -36,7 +36,7 @@ pub fn Stack.merge(edit self, other: Stack) fails MergeError {
     @keeps_to_shares()
   }
 
-  // If it does, no other layer fits, and so the status names the ceiling.
+  // If it does, no other layer fits, and so the status names the ceiling once the target is lost.
   claim if (old self).keeps_to_shares() and other.keeps_to_shares() {
     @keeps_to_shares() or not @can_double()
   }

@@ -179,21 +179,23 @@ pub fn Stack.error_rate(self, width: HashWidth) -> ErrorRate {
 fn ErrorRate.meets(self, target: F64) -> Bool { @estimate <= target and @at_most <= target }
 
 pub fn Stack.status(self, width: HashWidth) -> Status {
-  claim (result == :ceiling_reached) == @needs_higher_ceiling()
-  claim if result != :ceiling_reached {
-    (result == :target_holds)
-      == (@error_rate(width).estimate <= @settings.error_target
-        and @error_rate(width).at_most <= @settings.error_target)
+  spec is_within_target = @error_rate(width).estimate <= @settings.error_target
+    and @error_rate(width).at_most <= @settings.error_target
+  claim if @has_layer_with_room() and is_within_target {
+    result == :target_holds
+  } else {
+    (result == :ceiling_reached) == @needs_higher_ceiling()
   }
 
-  if @is_out_of_room() { return :ceiling_reached }
-  if @error_rate(width).meets(@settings.error_target) { :target_holds } else { :target_missed }
-}
+  claim if result != :ceiling_reached { (result == :target_holds) == is_within_target }
 
-// An overfull layer may have come from a filter with a lower ceiling, so it isn't enough by itself.
-fn Stack.is_out_of_room(self) -> Bool {
-  needs_room = @layer_with_room() is none or @layers.any(layer => layer.is_overfull())
-  needs_room and @next_shape() is none
+  if @layer_with_room() is none and @next_shape() is none { return :ceiling_reached }
+  if @error_rate(width).meets(@settings.error_target) { return :target_holds }
+
+  // An overfull layer may have come from a filter with a lower ceiling, so it isn't enough by
+  // itself.
+  is_overfull = @layers.any(layer => layer.is_overfull())
+  if is_overfull and @next_shape() is none { :ceiling_reached } else { :target_missed }
 }
 
 pub spec fn Stack.records(self, key: u64) -> Bool {

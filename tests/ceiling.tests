@@ -44,3 +44,18 @@ test "twelve shards in the room for four reach the ceiling" {
 
   expect filter.status() == :ceiling_reached
 }
+
+test "a merge that had to overfill a layer keeps the target while another has room" {
+  // There's room for two layers, and no twin of either.
+  var filter = under(100_000), other = under(100_000)
+  add_rows(edit filter, 0, 12_000)
+  add_rows(edit other, 12_000, 14_000)
+  filter.merge(other)
+  expect filter.layer_count() == 2 and filter.status() == :target_holds
+
+  // The first layer is now well past its share, which is a sixteenth of the target.
+  expect filter.estimated_error_rate() > usual.error_target / 10.0
+
+  add_rows(edit filter, 14_000, 40_000)
+  expect filter.status() == :ceiling_reached
+}

@@ -1,0 +1,66 @@
+import splitmix
+
+type Target = loose | usual | strict
+type Count = Int where 0 <= it <= 600
+
+fn key_of(n: Int) -> u64 { splitmix.mix(u64.wrap(n)) }
+
+fn with_ceiling(target: Target, max_bytes: Int) -> Stack {
+  error_target = match target {
+    :loose => 0.9
+    :usual => 0.001
+    :strict => 1e-17
+  }
+
+  Stack("test", Settings { error_target, max_bytes, initial_capacity: 20 })
+}
+
+fn expect_errors_only_rise(edit stack: Stack, width: HashWidth, first: Int) {
+  for n in first..first + 1500 {
+    before = stack.error_rate(width).at_most
+    was_at_ceiling = stack.status(width) == :ceiling_reached
+    _ = stack.add(key_of(n))
+
+    // So `at_most` alone decides whether the errors are within the target.
+    ErrorRate { estimate, at_most } = stack.error_rate(width)
+    expect before <= at_most and estimate <= at_most
+    if was_at_ceiling { expect stack.status(width) == :ceiling_reached }
+  }
+}
+
+test "adding never lowers the errors or clears the ceiling, whatever was merged" (
+  target: Target,
+  width: HashWidth,
+  spare_bytes: u16,
+  counts: [Count; 3],
+) {
+  var stack = with_ceiling(target, 2000 + Int(spare_bytes) % 8000)
+  for shard, count in counts {
+    var other = with_ceiling(target, 2000)
+    for n in 0..count { _ = other.add(key_of(-1 - shard * 1000 - n)) }
+    stack.merge(other)
+  }
+
+  expect_errors_only_rise(edit stack, width, 0)
+}
+
+// Only in this state could falling errors clear it.
+test "adding doesn't clear a ceiling that was reached with an overfilled layer and an open one" {
+  target = each(Target.usual, :strict)
+  width = each(16, 32, 64)
+  var small = with_ceiling(target, 2000), n = 0
+  while small.error_rate(64).estimate <= small.settings.error_target {
+    _ = small.add(key_of(n))
+    n += 1
+  }
+
+  var stack = with_ceiling(target, 2 * small.memory_bytes() + 1000)
+  stack.merge(small)
+  while stack.layers.size == small.layers.size {
+    _ = stack.add(key_of(n))
+    n += 1
+  }
+
+  expect stack.status(width) == :ceiling_reached and stack.layer_with_room() is not none
+  expect_errors_only_rise(edit stack, width, n)
+}
