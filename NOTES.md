@@ -1,23 +1,16 @@
 # Notes
 
 ## Open questions
-- **Does the error target have to survive a merge?** It can't survive any number of them, since the
-  errors of merged filters add up. So a setting, `shards`, says how many filters will be merged, and
-  each keeps to that share of the target. It's 2 unless it's set. Merging more is allowed, and the
-  filter reports it if the target is then missed.
-- **Should a smaller last layer use up what's left under the ceiling?** The spec says that each
-  layer is larger, so none is opened, and about half of the ceiling may stay unused.
-- **Should two filters be able to merge again and again as they grow?** Each merge of a grown filter
-  may count as another shard. One that added 10,000 items between merges of a slower one lost its
-  target at the 24th, and made five times the errors by the 100th. The status reports it. The
-  alternative is never to add items to a layer that a merge brought, which wastes that layer's room.
-- **Should the ceiling count the allocator's rounding?** It doesn't, and 2,000 layers of 48 kB took
-  22% more than was reported. Counting it would tie the ceiling to one allocator.
+- **Are the errors "within the target" as soon as the estimate is?** I've kept the test that the status
+  already used, which is a little stricter (see "Other rules"). So a filter with an overfilled layer
+  can say `:ceiling_reached` just before its estimate passes the target. Going by the estimate alone
+  would break rule 5.
 
 ## Rules that must always hold
 1. An item that I added is never reported as new, even after a merge or past the ceiling.
 2. Adding something that's already reported as seen changes nothing.
-3. My filter never takes more memory than its ceiling.
+3. My filter's layers never take more memory than its ceiling, counting each one's bits and 64 bytes
+   for its record.
 4. At the ceiling, my items are still accepted, and I'm told that the target no longer holds.
 5. While I'm told that the target holds, new items are mistaken for seen ones no more often than that,
    given a good hash of the width that I stated.
@@ -37,9 +30,10 @@
   target early: by about 0.1% of it at 32 bits and 0.001, and after one item with only a few bits.
 - A width outside 1 to 64 is refused with `:bad_hash_width`, before anything else is looked at. A merge
   of unequal widths is refused with `:different_hash`.
-- The ceiling counts each layer's bits and 64 bytes for its record. It doesn't count the settings, the
-  hasher, the bytes that `save` returns, a merge's short working lists, or the allocator's rounding,
-  which can be a fifth of a small layer, and up to 2 MB for a large one.
+- The ceiling doesn't count the settings, the hasher, the bytes that `save` returns, a merge's short
+  working lists, or the allocator's rounding, which can be a fifth of a small layer, and up to 2 MB
+  for a large one.
+- Layers only double, so about half of the ceiling may stay unused.
 - Another sample's hash is refused with the same errors as another name: `:saved_with_other_hash` and
   `:different_hash`. That includes the same function with another sample.
 - A version from before samples refuses what's saved now, with `:unknown_format`.
@@ -47,10 +41,11 @@
   empty filter. If a layer was already overfilled, its extra errors count toward the target.
 - A merge with no room to keep layers side by side combines the emptiest of a size. It's refused
   for its size only if even that wouldn't fit, which takes a filter with a higher ceiling.
-- Merging the same filter twice changes nothing the second time. If it has grown in between, it may
-  count as another shard.
+- The target needn't survive more merges than `shards` allows, or repeated merges of growing filters.
+  They're accepted, and the status reports a miss. Merging the same filter twice changes nothing the
+  second time, but if it has grown in between, it may count as another shard.
 - Layers that share many items have their errors counted twice. So after such merges, the estimate can
-  be over twice the true rate, and the status can be `:target_missed` while the target holds.
+  be over twice the true rate, and the status can give up the target while it holds.
 - A target below 2^-64 is refused, since no 64-bit hash could meet it.
 - No layer is larger than 2 TiB. A filter that needs one reports `:ceiling_reached`, and settings whose
   first layer would be larger are refused with `:ceiling_too_low`.

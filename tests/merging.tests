@@ -26,7 +26,6 @@ test "merging too many filters is reported" {
   expect count_seen(filter, 0, 24_000) == 24_000
 }
 
-// NOTES.md asks the owner whether two filters should be able to lose the target in this way.
 test "merging one growing filter again and again can lose the target, and that's reported" {
   settings = Settings { ..roomy, initial_capacity: 1000 }
   var filter = empty(settings), worker = empty(settings)
