@@ -6,6 +6,8 @@ import ./helpers { cramped, empty, filled, hasher, roomy }
 // The ceiling leaves out the hasher, whose name the filter keeps a copy of.
 const name_bytes = 16
 
+const first_version: [u8] = embed "first_version.bin"
+
 // A layer's record is reported as 64 bytes, and takes at least this many.
 fn is_reported(allocated: Int, filter: Filter<Int>) -> Bool {
   filter.memory_bytes() - 16 * filter.layer_count()
@@ -27,5 +29,11 @@ test "a restored filter allocates the memory that it reports" {
   saved = filled(roomy, 0, each(0, 700, 3000, 30_000)).save()
   var filter = empty(roomy)
   allocated = sim.bytes_allocated(() => { filter = Filter.restore(hasher(), saved) })
+  expect is_reported(allocated, filter)
+}
+
+test "so does one that the first version saved, whose layers have to be upgraded" {
+  var filter = empty(roomy)
+  allocated = sim.bytes_allocated(() => { filter = Filter.restore(hasher(), first_version) })
   expect is_reported(allocated, filter)
 }

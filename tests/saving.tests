@@ -4,6 +4,7 @@ import ./helpers { count_seen, cramped, filled, hasher, identity, roomy }
 
 const tiny = Settings { ..roomy, initial_capacity: 1 }
 const first_version: [u8] = embed "first_version.bin"
+const second_version: [u8] = embed "second_version.bin"
 
 test "a restored filter carries on as if it had never stopped" {
   settings = each(roomy, cramped)
@@ -22,6 +23,15 @@ test "a filter that the first version saved still has its items" {
   restored = Filter.restore(hasher(), first_version)
   expect count_seen(restored, 0, 50) == 50
   expect restored.save() == filled(tiny, 0, 50).save()
+}
+
+test "a filter is saved as the second version saved it, with its sample's hash" {
+  saver = Hasher("identity", identity, sample: 1234, width: 64)
+  var filter = Filter.new(saver, tiny)
+  for n in 0..50 { _ = filter.add(n) }
+  expect filter.save() == second_version
+  expect count_seen(Filter.restore(saver, second_version), 0, 50) == 50
+  expect Filter.restore(hasher(), second_version) fails :saved_with_other_hash("identity")
 }
 
 test "a filter that was saved with no sample goes by its name, until it's saved again" {
