@@ -96,9 +96,9 @@ filter is made of. They suppose that your hash returns, and that memory doesn't 
   full and no other fits.
 - The status is `:target_holds` whenever some layer has room and the errors are within the target,
   whatever the filter has been through. "Within" means that the estimate, and the sum of the rates
-  worked out for the layers, both meet it. Working out those rates is only tested, but the counts
-  that they start from are proved: how many bits a layer has set, and how many of the possible
-  probes those would let through.
+  worked out for the layers, both meet it. For a narrow hash, that sum has a margin for chance.
+  Working out those rates is only tested, but the counts that they start from are proved: how many
+  bits a layer has set, and how many of the possible probes those would let through.
 - In any other state, it's `:ceiling_reached` exactly when no other layer fits, and either all are
   full or one is past its limit. Failing that, it's `:target_holds` exactly when the errors are
   within the target. No filter reports the ceiling while it takes at most a third of it, and at most
@@ -140,4 +140,4 @@ filter is made of. They suppose that your hash returns, and that memory doesn't 
   without room for both filters, and that merging the same filter again changes nothing.
 
 Settings are checked at run time. So are a saved file's checksum, and that its layers have the right
-shapes and weights, and fit under its ceiling.
+shapes and counts, and fit under its ceiling.

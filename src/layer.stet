@@ -75,6 +75,7 @@ pub Layer is Bytes {
   }
 }
 
+// A layer as it's found in a GMF1 file.
 type LayerV1 { shape: Shape, words: List<u64>, weight: Int } where words.size == shape.word_count
   claim @shape.is_in_range()
   claim @weight == @words.sum(weight_of)

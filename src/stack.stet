@@ -164,8 +164,7 @@ pub fn Stack.error_rate(self, width: HashWidth) -> ErrorRate {
       estimate = min(estimate + equal_hashes, 1.0)
       at_most += equal_hashes
 
-      // With few hashes, it matters just how many pass by chance, and how close the count of keys
-      // is.
+      // Chance decides how many other hashes pass, and how close the count of keys is.
       variance += (rate + equal_hashes / layer.bits_per_key()) * narrowing
     }
 
@@ -192,8 +191,7 @@ pub fn Stack.status(self, width: HashWidth) -> Status {
   if @layer_with_room() is none and @next_shape() is none { return :ceiling_reached }
   if @error_rate(width).meets(@settings.error_target) { return :target_holds }
 
-  // An overfull layer may have come from a filter with a lower ceiling, so it isn't enough by
-  // itself.
+  // An overfull layer may have come from a filter with a lower ceiling than this one's.
   is_overfull = @layers.any(layer => layer.is_overfull())
   if is_overfull and @next_shape() is none { :ceiling_reached } else { :target_missed }
 }
@@ -217,6 +215,7 @@ pub spec fn Stack.keeps_to_shares(self) -> Bool {
 
 pub spec fn Stack.is_at_ceiling(self) -> Bool { not @has_layer_with_room() and not @can_double() }
 
+// Whether the ceiling is what stands in its way, unless it still has room within its target.
 pub spec fn Stack.needs_higher_ceiling(self) -> Bool {
   not @can_double() and (not @has_layer_with_room() or not @keeps_to_shares())
 }
