@@ -19,6 +19,7 @@ pub type Settings = plan.Settings
 pub type SettingsError = plan.SettingsError
 pub type RestoreError = saving.RestoreError
 pub type MergeError = stack.MergeError
+pub type CeilingError = stack.CeilingError
 
 // :definitely_new or :probably_seen.
 pub type Answer = stack.Answer
@@ -72,6 +73,12 @@ pub fn Filter.merge(edit self, other: Filter<Item>) fails MergeError {
   }
 
   @stack.merge(other.stack)
+}
+
+// Changes max_bytes to any figure from `memory_bytes()` upward. The filter is unchanged if the call
+// fails.
+pub fn Filter.set_ceiling(edit self, max_bytes: Int) fails CeilingError {
+  @stack.set_ceiling(max_bytes)
 }
 
 // Says whether the error target still holds. The filter goes on working either way.

@@ -42,6 +42,25 @@ pub fn the_settings_never_change(edit filter: Filter<Int>, item: Int, other: Fil
   filter.merge(other)
 }
 
+pub fn moving_the_ceiling_changes_nothing_else(
+  edit filter: Filter<Int>,
+  max_bytes: Int,
+  item: Int,
+) {
+  spec before = old filter
+  claim succeeds == (max_bytes >= before.memory_bytes())
+  claim if succeeds {
+    identical(filter.settings(), Settings { ..before.settings(), max_bytes })
+  } else {
+    identical(filter, before)
+  }
+
+  claim filter.check(item) == before.check(item) and identical(filter.hasher(), before.hasher())
+  claim filter.memory_bytes() == before.memory_bytes() <= filter.settings().max_bytes
+
+  filter.set_ceiling(max_bytes)
+}
+
 pub fn added_item_stays_seen(edit filter: Filter<Int>, item: Int, later: [Int]) {
   claim filter.check(item) == :probably_seen
 

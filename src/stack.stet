@@ -13,6 +13,14 @@ pub type Answer = definitely_new | probably_seen
 
 pub type Status = target_holds | ceiling_reached | target_missed
 
+pub table CeilingError | message: Str {
+  below_memory_in_use  | "the ceiling can't be lower than the memory that the filter already takes"
+}
+
+CeilingError is Shown {
+  fn text(self) -> Text { @message }
+}
+
 pub type Stack {
   pub readonly hash_name: Text,
   pub readonly settings: Settings,
@@ -38,6 +46,11 @@ pub fn Stack.new(hash_name: Str, settings: Settings) -> Stack fails SettingsErro
   }
 
   Stack { hash_name, settings, layers: [Layer(settings.first_shape())] }
+}
+
+pub fn Stack.set_ceiling(edit self, max_bytes: Int) fails CeilingError {
+  if max_bytes < @memory_bytes() { fail :below_memory_in_use }
+  @settings.max_bytes = max_bytes
 }
 
 pub fn Stack.check(self, key: u64) -> Answer {

@@ -1,14 +1,9 @@
 // What the status says of a filter that has an overfilled layer, and no room to open another.
-import growing_filter { Filter, Hasher, Settings }
-import ./helpers { hash_row, usual }
+import growing_filter { Filter, Settings }
+import ./helpers { add_rows, of_members, usual }
 
 fn under(max_bytes: Int, shards: Int = usual.shards) -> Filter<Int> {
-  hasher = Hasher("xxh64", hash_row(_, 0), sample: -1, width: 64)
-  Filter.new(hasher, Settings { ..usual, max_bytes, shards })
-}
-
-fn add_rows(edit filter: Filter<Int>, from: Int, to: Int) {
-  for row in from..to { _ = filter.add(row) }
+  of_members(Settings { ..usual, max_bytes, shards })
 }
 
 fn with_doubled_ceiling(rows: Int) -> Filter<Int> {

@@ -24,6 +24,17 @@ pub fn filled(settings: Settings, from: Int, to: Int) -> Filter<Int> {
   filter
 }
 
+pub fn add_rows(edit filter: Filter<Int>, from: Int, to: Int) {
+  for row in from..to { _ = filter.add(row) }
+}
+
+// A filter whose items are the numbers of rows such as member7@example.com.
+pub fn of_members(settings: Settings, from: Int = 0, to: Int = 0) -> Filter<Int> {
+  var filter = Filter.new(Hasher("xxh64", hash_row(_, 0), sample: -1, width: 64), settings)
+  add_rows(edit filter, from, to)
+  filter
+}
+
 pub fn count_seen(filter: Filter<Int>, from: Int, to: Int) -> Int {
   var count = 0
   for n in from..to { count += Int(filter.check(n) == :probably_seen) }

@@ -6,9 +6,14 @@ type Which = Int where 0 <= it < 3
 type Ceiling = Int where 200 <= it <= 6000
 
 // Runs of items overlap often, and one can fill several layers.
-type Step = add_run(Which, u8, u8) | merge(Which, Which) | save_and_restore(Which)
+type Step =
+  | add_run(Which, u8, u8)
+  | merge(Which, Which)
+  | save_and_restore(Which)
+  | set_ceiling(Which, Ceiling)
 
-test "filters agree with exact sets" (ceilings: [Ceiling; 3], steps: List<Step>) {
+test "filters agree with exact sets" (first_ceilings: [Ceiling; 3], steps: List<Step>) {
+  var ceilings = first_ceilings
   var filters = ceilings.map(max_bytes => {
     empty(Settings { error_target: 0.05, max_bytes, initial_capacity: 1 })
   })
@@ -34,6 +39,12 @@ test "filters agree with exact sets" (ceilings: [Ceiling; 3], steps: List<Step>)
         expect filters[into].save() == merged
       }
       :save_and_restore(which) => filters[which] = Filter.restore(hasher(), filters[which].save())
+      :set_ceiling(which, max_bytes) => if max_bytes >= filters[which].memory_bytes() {
+        filters[which].set_ceiling(max_bytes)
+        ceilings[which] = max_bytes
+      } else {
+        expect filters[which].set_ceiling(max_bytes) fails :below_memory_in_use
+      }
     }
 
     for which, filter in filters { expect filter.memory_bytes() <= ceilings[which] }
