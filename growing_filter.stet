@@ -25,8 +25,8 @@ pub type CeilingError = stack.CeilingError
 pub type Answer = stack.Answer
 
 // :target_holds, or else why it doesn't:
-// - :ceiling_reached means that max_bytes leaves no room for another layer, and that either every
-//   layer is full, or one was overfilled and the errors are over the target.
+// - :ceiling_reached means that every layer is full and max_bytes is used up. Or else a layer was
+//   overfilled, the errors are over the target, and a layer twice the largest wouldn't fit.
 // - :target_missed means that the layers' error rates add up to more than the target anyway. More
 //   filters were merged than `shards` allowed for, one of them was overfilled under a lower
 //   ceiling, or the hash is too narrow for so many items at this target.

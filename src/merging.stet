@@ -9,7 +9,7 @@ part of stack
 pub table MergeError | message: Str {
   different_hash     | "the filters' hashers differ in name, function, width or sample's hash"
   different_settings | "the filters differ in error_target, initial_capacity or shards"
-  ceiling_too_low    | "the other filter has grown larger than this one's max_bytes allows"
+  ceiling_too_low    | "the other filter's layers don't fit under this one's max_bytes"
 }
 
 MergeError is Shown {
@@ -75,7 +75,7 @@ fn distinct_shapes(ours: [Layer], theirs: [Layer]) -> List<Shape> {
 
 // `shapes` has every shape in the merge, and a layer of each is known to fit.
 fn Stack.take_in(edit self, layer: Layer, shapes: ProofOnly<List<Shape>>) {
-  proved require @settings.shape(layer.shape.level) == layer.shape
+  proved require @settings.allows(layer.shape)
   proved require @has_shapes_in(shapes) and shapes.has(layer.shape)
   proved require bytes_of(shapes) <= @settings.max_bytes
   claim @remembers(old self) and @remembers_layer(layer)
@@ -141,16 +141,16 @@ fn largest_twins(layers: [Layer]) -> (Size, Size)? {
     first < second < layers.size and layers[first].shape == layers[second].shape
   }
 
-  var found: (Size, Size)? = none, found_level = -1
+  var found: (Size, Size)? = none, found_words = 0
   for second, layer in layers {
     invariant if found is none {
-      found_level == -1 and are_distinct(shapes_of(layers[..second]))
+      found_words == 0 and are_distinct(shapes_of(layers[..second]))
     }
 
     first = layers[..second].find_where(other => other.shape == layer.shape) else continue
-    if layer.shape.level > found_level {
+    if layer.shape.word_count > found_words {
       found = (first, second)
-      found_level = layer.shape.level
+      found_words = layer.shape.word_count
     }
   }
 

@@ -2,8 +2,12 @@
 //
 // Each layer has twice the memory of the one before, and 7/8 of its errors. The first gets 1/8 of
 // the target, so the shares add up to less than the target however many layers there are.
+//
+// A layer that won't fit whole is cut to the memory that's left, and its share is cut in
+// proportion. If the ceiling is then raised, the rest of that level comes before the next. So a
+// level spends no more than its share, however many pieces it comes in.
 
-import ./layer { Shape, full_weight, max_probe_weight, max_word_count }
+import ./layer { Shape, full_weight, max_probe_weight, max_word_count, overhead_bytes }
 
 const tightening = 0.875
 
@@ -22,6 +26,12 @@ const spare_words_per_probe = 4
 
 // The mean weight that gives so many words that room. It's 9% under what best_pass_rate gives.
 const least_weight_limit = max_probe_weight.ceil_div(spare_words_per_probe)
+
+// Every layer slows every call, so none is cut to fit this many bytes, or a hundredth of the
+// ceiling.
+const ignored_bytes = 4096
+
+const least_cut_words = (ignored_bytes - overhead_bytes) / 8
 
 // Two items have the same 64-bit hash this often, so no filter can do better.
 pub const collision_rate = F64(1).ldexp(-64)
@@ -72,8 +82,8 @@ internal fn Settings.first_shape(self) -> Shape fails SettingsError {
   first
 }
 
-// Returns none for a layer that's too large to exist. The ceiling plays no part, so filters with
-// different ceilings have layers of the same shapes.
+// The shape of a level's whole layer, or none if that's too large to exist. The ceiling plays no
+// part, so filters with different ceilings have whole layers of the same shapes.
 //
 // No proof can follow `pow`, so the probes and the limit are held to ranges that leave room for an
 // item. Valid settings never reach their ends, which plan.tests checks against the bare formulas.
@@ -91,15 +101,81 @@ internal fn Settings.shape(self, level: Size) -> Shape? {
       and shape.word_count == first << level
   }
 
-  first_words = try @first_word_count()
-  if level > max_level or first_words > max_word_count >> level { return none }
-  word_count = first_words << level
-
+  word_count = try @word_count(level)
   share = @error_share(level)
   probe_count = probes_for(share, most: u8(min(word_count / spare_words_per_probe, 255)))
   pass_rate = share.pow(1.0 / F64(probe_count))
   limit = (pass_rate * F64(full_weight)).to_int_clamped(least_weight_limit, full_weight)
   Shape { level, word_count, probe_count, mean_weight_limit: u32(limit) }
+}
+
+// How far a filter has grown, which is all that its next layer depends on.
+pub data Growth {
+  // The highest level that it has a layer of, and the words of all its layers at that level.
+  level: Size,
+  level_words: Int,
+  memory_bytes: Int,
+} where level_words >= 0, memory_bytes >= 0
+
+internal fn Growth.with_layer(self, shape: Shape) -> Growth {
+  earlier_words = if shape.level == @level { @level_words } else { 0 }
+  Growth {
+    level: shape.level,
+    level_words: earlier_words + shape.word_count,
+    memory_bytes: @memory_bytes + shape.memory_bytes(),
+  }
+}
+
+// The layer to open once the others are full, or none if that's as far as the filter can grow.
+internal fn Settings.next_shape(self, growth: Growth) -> Shape? {
+  require growth.memory_bytes <= @max_bytes
+
+  // A sliver of a level would have too small a share to hold many items.
+  whole_words = try @word_count(growth.level)
+  rest = whole_words - growth.level_words
+  (level, wanted_words) = if rest >= max(least_cut_words, whole_words / 64) {
+    (growth.level, rest)
+  } else {
+    (growth.level + 1, 2 * whole_words)
+  }
+
+  spare_bytes = @max_bytes - growth.memory_bytes
+  word_count = min(wanted_words, (spare_bytes - overhead_bytes) / 8)
+  if word_count < wanted_words and spare_bytes <= @ignorable_bytes() { return none }
+  cut(try @shape(level), word_count)
+}
+
+fn Settings.ignorable_bytes(self) -> Int { max(ignored_bytes, @max_bytes / 100) }
+
+// Whether a filter with these settings could have opened such a layer, under some ceiling.
+internal fn Settings.allows(self, shape: Shape) -> Bool {
+  whole = @shape(shape.level) else return false
+  can_cut(whole, shape.word_count) and cut(whole, shape.word_count) == shape
+}
+
+fn can_cut(whole: Shape, word_count: Int) -> Bool {
+  word_count == whole.word_count or least_cut_words <= word_count < whole.word_count
+}
+
+// It keeps the whole layer's probes, so that it's as quick, and more memory always holds more
+// items.
+//
+// The limit has to leave room for an item. That only raises it for the very smallest cuts at
+// targets of about a half or more, which are then full after an item or two.
+fn cut(whole: Shape, word_count: Int) -> Shape {
+  require can_cut(whole, word_count)
+
+  if word_count == whole.word_count { return whole }
+  fraction = F64(word_count) / F64(whole.word_count)
+  limit = F64(whole.mean_weight_limit) * fraction.pow(1.0 / F64(whole.probe_count))
+  least = (Int(whole.probe_count) * max_probe_weight).ceil_div(word_count)
+  Shape { ..whole, word_count, mean_weight_limit: u32(limit.to_int_clamped(least, full_weight)) }
+}
+
+fn Settings.word_count(self, level: Size) -> Int? {
+  first_words = try @first_word_count()
+  if level > max_level or first_words > max_word_count >> level { return none }
+  first_words << level
 }
 
 fn Settings.first_word_count(self) -> Int? {

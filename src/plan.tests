@@ -113,3 +113,71 @@ test "a layer whose weight wouldn't fit in an Int is refused" {
   huge = Settings { ..usual, initial_capacity: 1 << 46, max_bytes: Int.max_value() }
   expect huge.first_shape() fails :ceiling_too_low
 }
+
+// Opens layers under a ceiling that's raised by these steps in turn, whenever it's used up.
+fn expect_to_keep_to_one_share(first_settings: Settings, steps: [Int], layer_count: Int) {
+  var settings = first_settings
+  first = settings.first_shape()
+  var growth = Growth {
+    level: 0,
+    level_words: first.word_count,
+    memory_bytes: first.memory_bytes(),
+  }
+
+  var total = rate_when_full(first), opened = 0, raised = 0
+  settings.max_bytes = growth.memory_bytes
+  while opened < layer_count and growth.memory_bytes < 1 << 40 {
+    shape = settings.next_shape(growth) else {
+      expect settings.max_bytes - growth.memory_bytes <= max(4096, settings.max_bytes / 100)
+      settings.max_bytes += max(steps[raised % steps.size], settings.max_bytes / 2000)
+      raised += 1
+      continue
+    }
+
+    expect settings.allows(shape) and shape.has_room_for_an_item()
+    growth = growth.with_layer(shape)
+    total += rate_when_full(shape)
+    opened += 1
+    expect growth.memory_bytes <= settings.max_bytes
+    expect total * F64(settings.shards) < settings.error_target
+  }
+}
+
+// At a target of 0.6, the capacity of 450,000 gives cuts whose limits have to be raised.
+test "a ceiling that's raised by the least that opens a layer never spends over a shard's part" {
+  settings = Settings {
+    error_target: each(0.999, 0.6, 0.001, collision_rate),
+    max_bytes: Int.max_value(),
+    initial_capacity: each(1, 10_000, 450_000),
+    shards: each(1, 3),
+  }
+
+  expect_to_keep_to_one_share(settings, [1], layer_count: 3000)
+}
+
+test "nor does one that's raised in any other steps" (
+  halvings: Halvings,
+  capacity: u16,
+  steps: [u32; 5],
+) {
+  settings = Settings {
+    error_target: F64(1.99).ldexp(-halvings),
+    max_bytes: Int.max_value(),
+    initial_capacity: Int(capacity) + 1,
+    shards: 1,
+  }
+
+  expect_to_keep_to_one_share(settings, steps.map(step => Int(step) + 1), layer_count: 100)
+}
+
+// A saved filter whose cut layers have other shapes is refused, so this must never change.
+test "a cut layer has its level's probes, and errors in proportion to its words" {
+  settings = Settings { error_target: 0.001, max_bytes: 1_900_000 }
+  growth = Growth { level: 4, level_words: 64_256, memory_bytes: 996_288 }
+  shape = settings.next_shape(growth) else panic("there's room")
+  expect shape
+    == Shape { level: 5, word_count: 112_956, probe_count: 4, mean_weight_limit: 1_222_337 }
+
+  whole = settings.shape(5) else panic("it isn't too large")
+  expect (rate_when_full(shape) / rate_when_full(whole)).is_near(112_956.0 / 128_512.0, 1e-5)
+}

@@ -13,6 +13,10 @@ import ./stack { Stack }
 // give, ever do.
 const tag = "GMF2"
 
+// The same layout, for a filter with a cut layer, which earlier versions would take for damaged. It
+// skips 3, since one flipped bit would turn either of the other tags into that.
+const cut_tag = "GMF4"
+
 // Filters with this tag were saved with no sample's hash.
 const first_tag = "GMF1"
 
@@ -35,7 +39,7 @@ RestoreError is Shown {
 }
 
 pub fn save(stack: Stack, sample_hash: u64) -> List<u8> {
-  var saved = copy tag.bytes
+  var saved = if stack.has_cut_layer() { copy cut_tag.bytes } else { copy tag.bytes }
   saved.put_le64(sample_hash)
   bytes.encode_to(stack, edit saved)
   saved.put_le32(crc.crc32c(0, saved))
@@ -43,7 +47,7 @@ pub fn save(stack: Stack, sample_hash: u64) -> List<u8> {
 }
 
 pub fn restore(saved: [u8], hash_name: Str, sample_hash: u64) -> Stack fails RestoreError {
-  has_sample = saved.starts_with(tag)
+  has_sample = saved.starts_with(tag) or saved.starts_with(cut_tag)
   if not has_sample and not saved.starts_with(first_tag) { fail :unknown_format }
 
   start = if has_sample { tag.size + sample_hash_size } else { first_tag.size }

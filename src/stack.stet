@@ -3,8 +3,8 @@
 part merging
 
 import bytes { Bytes }
-import ./layer { Layer, Shape }
-import ./plan { HashWidth, Settings, SettingsError }
+import ./layer { Layer, Shape, max_word_count, overhead_bytes }
+import ./plan { Growth, HashWidth, Settings, SettingsError }
 
 // How far above its expected rate a narrow hash's true one is taken to be, at worst.
 const allowed_deviations = 4.0
@@ -28,7 +28,7 @@ pub type Stack {
 } where layers.size >= 1
   claim @layers.sum(layer => layer.shape.memory_bytes()) <= @settings.max_bytes
   claim @settings.is_valid()
-  claim every layer in @layers { @settings.shape(layer.shape.level) == layer.shape }
+  claim every layer in @layers { @settings.allows(layer.shape) }
 
 // Reading one tests its claims.
 pub Stack is Bytes { is_saved = true }
@@ -124,25 +124,36 @@ fn push_exactly(edit layers: List<Layer>, take layer: Layer) {
 // That's the last layer, unless a merge has brought others that aren't full.
 fn Stack.layer_with_room(self) -> Int? { @layers.find_last_where(layer => not layer.is_full()) }
 
-// Returns none if another layer would break the ceiling.
-fn Stack.next_shape(self) -> Shape? {
-  claim (result is not none) == @can_double()
-  claim if result is some(shape) { @is_twice_the_largest(shape) }
+// Returns none if the ceiling is used up.
+fn Stack.next_shape(self) -> Shape? { @settings.next_shape(@growth()) }
 
-  shape = try @settings.shape(@top_level() + 1)
-  if shape.memory_bytes() <= @spare_bytes() { shape } else { none }
+fn Stack.growth(self) -> Growth {
+  top = @layers.max_by(layer => layer.shape.level) else never
+  level = top.shape.level
+  level_words =
+    @layers.sum(layer => i128(if layer.shape.level == level { layer.shape.word_count } else { 0 }))
+  Growth { level, level_words: Int(level_words), memory_bytes: @memory_bytes() }
 }
 
 // Extra items do the least harm in the largest layer. After a merge, there may be several to share
 // them.
 fn Stack.overflow_layer(self) -> Size {
   claim result < @layers.size
-  claim every layer in @layers { layer.shape.level <= @layers[result].shape.level }
+  claim every layer in @layers { layer.shape.word_count <= @layers[result].shape.word_count }
 
-  @layers.find_max_by(layer => (layer.shape.level, -layer.weight)) else never
+  @layers.find_max_by(layer => (layer.shape.word_count, -layer.weight)) else never
 }
 
-fn Stack.top_level(self) -> Size { @layers[@overflow_layer()].shape.level }
+fn Stack.has_room_to_double(self) -> Bool {
+  claim result == @can_double()
+
+  word_count = 2 * @layers[@overflow_layer()].shape.word_count
+  word_count <= max_word_count and 8 * word_count + overhead_bytes <= @spare_bytes()
+}
+
+pub fn Stack.has_cut_layer(self) -> Bool {
+  @layers.any(layer => @settings.shape(layer.shape.level) != layer.shape)
+}
 
 fn Stack.spare_bytes(self) -> Int { @settings.max_bytes - @memory_bytes() }
 
@@ -206,7 +217,7 @@ pub fn Stack.status(self, width: HashWidth) -> Status {
 
   // An overfull layer may have come from a filter with a lower ceiling than this one's.
   is_overfull = @layers.any(layer => layer.is_overfull())
-  if is_overfull and @next_shape() is none { :ceiling_reached } else { :target_missed }
+  if is_overfull and not @has_room_to_double() { :ceiling_reached } else { :target_missed }
 }
 
 pub spec fn Stack.records(self, key: u64) -> Bool {

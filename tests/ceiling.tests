@@ -20,7 +20,7 @@ test "after doubling the ceiling, the target holds until the new layer fills" {
   add_rows(edit filter, 360_001, 690_000)
   expect filter.status() == :target_holds and filter.memory_bytes() == 2_024_448
   add_rows(edit filter, 690_000, 750_000)
-  expect filter.status() == :ceiling_reached and filter.memory_bytes() == 2_024_448
+  expect filter.status() == :ceiling_reached and filter.memory_bytes() == 2_100_000
 }
 
 test "doubling the ceiling doesn't help once the errors are over the target" {

@@ -1,0 +1,129 @@
+// Growing into what's left of the ceiling, once a doubled layer won't fit.
+import growing_filter { Filter, Settings }
+import ./helpers {
+  add_rows, count_seen, empty, filled, measured_error_rate, of_members, roomy, usual,
+}
+
+// The version before cut layers saved this, with 8,500 rows in 23,488 of its 45,000 bytes.
+const half_used: [u8] = embed "half_used.bin"
+
+const tight = Settings { ..usual, max_bytes: 1_900_000 }
+
+// Adds rows from this one on while the target holds, and returns the next.
+fn fill_up(edit filter: Filter<Int>, from: Int) -> Int {
+  var row = from
+  while filter.status() == :target_holds {
+    _ = filter.add(row)
+    row += 1
+  }
+
+  row
+}
+
+test "a ceiling that's just short of a doubled layer is used up" {
+  var filter = of_members(tight, 0, 640_000)
+  expect filter.status() == :target_holds and measured_error_rate(filter) < 0.001
+  add_rows(edit filter, 640_000, 800_000)
+  expect filter.status() == :ceiling_reached and 1_881_000 <= filter.memory_bytes() <= 1_900_000
+}
+
+test "so is a larger one" {
+  expect of_members(Settings { ..usual, max_bytes: 8_000_000 }, 0, 2_600_000).status()
+    == :target_holds
+}
+
+test "any ceiling is used to its last bit, within one shard's part of the target" (extra: u16) {
+  max_bytes = 1000 + Int(extra)
+  var filter = empty(Settings { ..roomy, error_target: 1e-6, max_bytes })
+  _ = fill_up(edit filter, 0)
+  expect filter.status() == :ceiling_reached and 0 <= max_bytes - filter.memory_bytes() <= 4096
+  expect filter.estimated_error_rate() < 1e-6 / 2.0
+}
+
+test "a byte more than the last bit opens a layer" {
+  (memory, last_bit) = each((32_192, 4096), (996_288, 10_063))
+  extra = each(0, 1)
+  var filter = empty(Settings { ..usual, max_bytes: memory + last_bit + extra })
+  _ = fill_up(edit filter, 0)
+  expect (filter.memory_bytes() > memory) == (extra == 1)
+}
+
+test "fifty small raises each bring the target back" {
+  var filter = of_members(Settings { ..usual, max_bytes: 1_000_000, shards: 1 }), count = 0
+  for _ in 0..50 {
+    count = fill_up(edit filter, count)
+    expect filter.status() == :ceiling_reached
+    filter.set_ceiling(filter.settings().max_bytes + 100_000)
+    expect filter.status() == :target_holds
+  }
+
+  expect count_seen(filter, 0, count) == count and measured_error_rate(filter) < 0.001
+}
+
+test "after a cut layer, a large raise finishes its level and goes back to doubling" {
+  var filter = filled(Settings { ..usual, max_bytes: 50_000 }, 0, 14_000)
+  filter.set_ceiling(usual.max_bytes)
+  add_rows(edit filter, 14_000, 100_000)
+  whole = filled(usual, 0, 100_000)
+  expect filter.layer_count() == whole.layer_count() + 1
+  expect filter.memory_bytes() == whole.memory_bytes() + 64
+}
+
+test "filters with equal settings and cut layers merge, within the target if both fit" {
+  var filter = of_members(tight, 0, 640_000)
+  other = of_members(tight, 640_000, 1_280_000)
+  (max_bytes, status) = each((1_900_000, "ceiling_reached"), (4_000_000, "target_holds"))
+  filter.set_ceiling(max_bytes)
+  filter.merge(other)
+  expect count_seen(filter, 0, 1_280_000) == 1_280_000 and filter.status().name == status
+}
+
+test "equal settings merge however far each filter has grown" (extra: u16, ours: u16, theirs: u16) {
+  settings = Settings { ..roomy, max_bytes: 1000 + Int(extra) / 2 }
+  (middle, end) = (Int(ours) / 4, Int(ours) / 4 + Int(theirs) / 4)
+  var filter = filled(settings, 0, middle)
+  filter.merge(filled(settings, middle, end))
+  expect count_seen(filter, 0, end) == end
+}
+
+test "cut layers of different sizes need room for both, and a refusal changes nothing" {
+  var filter = filled(Settings { ..usual, max_bytes: 60_000 }, 0, 15_000)
+  other = filled(Settings { ..usual, max_bytes: 50_000 }, 15_000, 30_000)
+  before = filter.save()
+  expect filter.merge(other) fails :ceiling_too_low
+  expect filter.save() == before
+
+  filter.set_ceiling(filter.memory_bytes() + other.memory_bytes())
+  filter.merge(other)
+  expect count_seen(filter, 0, 30_000) == 30_000 and filter.status() == :target_holds
+}
+
+test "too many merges aren't blamed on a ceiling that has more than its last bit left" {
+  var filter = empty(Settings { ..usual, shards: 1 })
+  for shard in 0..12 {
+    var other = empty(Settings { ..usual, shards: 1, max_bytes: 32_192 })
+    _ = fill_up(edit other, shard * 100_000)
+    filter.merge(other)
+  }
+
+  filter.set_ceiling(filter.memory_bytes() + 5000)
+  expect filter.status() == :target_missed
+}
+
+test "a filter that was saved with its ceiling half used grows into the rest" {
+  var filter = Filter.restore(of_members(usual).hasher(), half_used)
+  expect filter.memory_bytes() == 23_488 and filter.save() == half_used
+  expect count_seen(filter, 0, 8500) == 8500 and filter.status() == :target_holds
+  add_rows(edit filter, 8500, 14_000)
+  expect filter.status() == :target_holds
+}
+
+test "a filter with a cut layer is saved under a new tag, and carries on when it's restored" {
+  settings = Settings { ..usual, max_bytes: 50_000 }
+  saved = filled(settings, 0, 14_000).save()
+  expect saved.starts_with("GMF4")
+
+  var restored = Filter.restore(empty(settings).hasher(), saved)
+  add_rows(edit restored, 14_000, 20_000)
+  expect restored.save() == filled(settings, 0, 20_000).save()
+}
