@@ -64,3 +64,39 @@ test "adding doesn't clear a ceiling that was reached with an overfilled layer a
   expect stack.status(width) == :ceiling_reached and stack.layer_with_room() is not none
   expect_errors_only_rise(edit stack, width, n)
 }
+
+// This filter has an overfilled layer, and opens a cut one after it has reported its ceiling.
+test "adding doesn't clear the ceiling by opening a cut layer, or by filling it" {
+  target = each(Target.loose, :usual, :strict)
+  width = each(16, 32, 64)
+  var stack = with_ceiling(target, 12_000), n = 0
+  while stack.error_rate(64).estimate <= stack.settings.error_target
+      or not stack.layers.any(layer => layer.is_overfull()) {
+    _ = stack.add(key_of(n))
+    n += 1
+  }
+
+  layer_count = stack.layers.size
+  stack.set_ceiling(stack.memory_bytes() + 4500)
+  expect stack.status(width) == :ceiling_reached
+  expect_errors_only_rise(edit stack, width, n)
+  expect stack.layers.size > layer_count and stack.has_cut_layer()
+}
+
+test "adding never lowers the errors or clears the ceiling, however that was raised" (
+  target: Target,
+  width: HashWidth,
+  raises: [u16; 4],
+) {
+  var stack = with_ceiling(target, 8000), n = 0
+  for raise in raises {
+    // The target is lost on the way with a narrow hash, so this goes by the layers.
+    while stack.layer_with_room() is not none or stack.next_shape() is not none {
+      _ = stack.add(key_of(-1 - n))
+      n += 1
+    }
+
+    stack.set_ceiling(stack.settings.max_bytes + 3000 + Int(raise) % 5000)
+    expect_errors_only_rise(edit stack, width, 1500 * n)
+  }
+}

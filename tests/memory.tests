@@ -1,5 +1,5 @@
 // Compares the memory that a filter reports with what it asks the heap for.
-import growing_filter { Filter }
+import growing_filter { Filter, Settings }
 import sim
 import ./helpers { cramped, empty, filled, hasher, roomy }
 
@@ -16,7 +16,7 @@ fn is_reported(allocated: Int, filter: Filter<Int>) -> Bool {
 }
 
 test "a filter allocates the memory that it reports, after every item" {
-  settings = each(roomy, cramped)
+  settings = each(roomy, cramped, Settings { ..roomy, max_bytes: 30_000 })
   var filter = empty(settings)
   var allocated = sim.bytes_allocated(() => { filter = empty(settings) })
   for n in 0..30_000 {

@@ -12,10 +12,26 @@ type Step =
   | save_and_restore(Which)
   | set_ceiling(Which, Ceiling)
 
-test "filters agree with exact sets" (first_ceilings: [Ceiling; 3], steps: List<Step>) {
-  var ceilings = first_ceilings
+// `scale` multiplies the ceilings. Only one over 8,000 bytes can have a layer cut to fit it.
+table Trial    | error_target: F64 | scale: Int | most_errors: Int {
+  // The target allows 100 errors in 2,000, and four standard deviations are 40 more.
+  whole_layers | 0.05              | 1          | 140
+  cut_layers   | 1e-15             | 5          | 0
+}
+
+test "filters agree with exact sets" (ceilings: [Ceiling; 3], steps: List<Step>) {
+  run(:whole_layers, ceilings, steps)
+}
+
+test "so do filters with cut layers" (ceilings: [Ceiling; 3], steps: List<Step>) {
+  start: List<Step> = [:add_run(0, 0, 255), :add_run(0, 6, 255), :add_run(0, 12, 255)]
+  run(:cut_layers, ceilings, start + steps)
+}
+
+fn run(trial: Trial, first_ceilings: [Ceiling; 3], steps: [Step]) {
+  var ceilings = first_ceilings.map(ceiling => ceiling * trial.scale)
   var filters = ceilings.map(max_bytes => {
-    empty(Settings { error_target: 0.05, max_bytes, initial_capacity: 1 })
+    empty(Settings { error_target: trial.error_target, max_bytes, initial_capacity: 1 })
   })
 
   var sets = List.filled(3, Set<Int>())
@@ -29,7 +45,8 @@ test "filters agree with exact sets" (first_ceilings: [Ceiling; 3], steps: List<
       :merge(into, from) => {
         other = copy filters[from]
         filters[into].merge(other) catch :ceiling_too_low {
-          expect other.memory_bytes() > ceilings[into]
+          beside = if trial == :cut_layers { filters[into].memory_bytes() } else { 0 }
+          expect beside + other.memory_bytes() > ceilings[into]
           continue
         }
 
@@ -39,11 +56,14 @@ test "filters agree with exact sets" (first_ceilings: [Ceiling; 3], steps: List<
         expect filters[into].save() == merged
       }
       :save_and_restore(which) => filters[which] = Filter.restore(hasher(), filters[which].save())
-      :set_ceiling(which, max_bytes) => if max_bytes >= filters[which].memory_bytes() {
-        filters[which].set_ceiling(max_bytes)
-        ceilings[which] = max_bytes
-      } else {
-        expect filters[which].set_ceiling(max_bytes) fails :below_memory_in_use
+      :set_ceiling(which, ceiling) => {
+        max_bytes = ceiling * trial.scale
+        if max_bytes >= filters[which].memory_bytes() {
+          filters[which].set_ceiling(max_bytes)
+          ceilings[which] = max_bytes
+        } else {
+          expect filters[which].set_ceiling(max_bytes) fails :below_memory_in_use
+        }
       }
     }
 
@@ -52,9 +72,7 @@ test "filters agree with exact sets" (first_ceilings: [Ceiling; 3], steps: List<
 
   for which, filter in filters {
     expect sets[which].all(item => filter.check(item) == :probably_seen)
-
-    // The target allows 100 of these, and four standard deviations are 40 more.
-    if filter.status() == :target_holds { expect count_seen(filter, -2000, 0) <= 140 }
+    if filter.status() == :target_holds { expect count_seen(filter, -2000, 0) <= trial.most_errors }
   }
 }
 
