@@ -56,6 +56,22 @@ pub fn Shape.has_room_for_an_item(self) -> Bool {
   @is_in_range() and Int(@probe_count) * max_probe_weight <= @weight_limit()
 }
 
+pub fn Shape.bits_per_key(self) -> F64 { bits_per_probe * F64(@probe_count) }
+
+// The chance that a layer with this pass rate has a random key.
+pub fn Shape.error_rate(self, pass_rate: F64) -> F64 { pass_rate.powi(@probe_count) }
+
+// Roughly how many keys it has because they were added, or share probes with one that was. It's
+// infinite once every bit is set.
+pub fn Shape.estimated_keys(self, pass_rate: F64) -> F64 {
+  share_set = pass_rate.sqrt().sqrt()
+  bits_per_key = 4.0 * F64(@probe_count)
+  added = 64.0 * F64(@word_count) / bits_per_key * (1.0 / (1.0 - share_set)).ln()
+
+  // A key that's n increments either side of an added one has only n probes of its own to pass.
+  added * (1.0 + pass_rate) / (1.0 - pass_rate)
+}
+
 pub type Layer {
   pub readonly shape: Shape,
   words: List<u64>,
@@ -187,32 +203,16 @@ pub fn Layer.is_overfull(self) -> Bool {
   @weight > @shape.weight_limit()
 }
 
-// The chance that the layer has a random key.
-pub fn Layer.error_rate(self) -> F64 { @pass_rate().powi(@shape.probe_count) }
+// The chance that it lets a random probe through.
+pub fn Layer.pass_rate(self) -> F64 { F64(@weight) / F64(full_weight) / F64(@words.size) }
 
 // How many different keys it was given. Unlike the weight, the count of bits doesn't depend on how
 // they fell among the words, so this is close however few there are. It's infinite once every bit
 // is set.
 pub fn Layer.added_keys(self) -> F64 {
   bit_count = 64.0 * F64(@words.size)
-  bit_count / @bits_per_key() * -(-F64(@bits_set) / bit_count).log1p()
+  bit_count / @shape.bits_per_key() * -(-F64(@bits_set) / bit_count).log1p()
 }
-
-pub fn Layer.bits_per_key(self) -> F64 { bits_per_probe * F64(@shape.probe_count) }
-
-// Roughly how many keys it has because they were added, or share probes with one that was. It's
-// infinite once every bit is set.
-pub fn Layer.estimated_keys(self) -> F64 {
-  pass_rate = @pass_rate()
-  share_set = pass_rate.sqrt().sqrt()
-  bits_per_key = 4.0 * F64(@shape.probe_count)
-  added = 64.0 * F64(@words.size) / bits_per_key * (1.0 / (1.0 - share_set)).ln()
-
-  // A key that's n increments either side of an added one has only n probes of its own to pass.
-  added * (1.0 + pass_rate) / (1.0 - pass_rate)
-}
-
-fn Layer.pass_rate(self) -> F64 { F64(@weight) / F64(full_weight) / F64(@words.size) }
 
 data Probe { index: Size, mask: u64 }
 

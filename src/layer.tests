@@ -2,6 +2,10 @@ import splitmix
 
 const shape = Shape { level: 0, word_count: 200, probe_count: 2, mean_weight_limit: 1 << 20 }
 
+fn Layer.error_rate(self) -> F64 { @shape.error_rate(@pass_rate()) }
+
+fn Layer.estimated_keys(self) -> F64 { @shape.estimated_keys(@pass_rate()) }
+
 fn key_of(n: Int) -> u64 { splitmix.mix(u64(n)) }
 
 test "an empty layer has nothing" (key: u64) {
@@ -65,7 +69,7 @@ test "a layer knows how many keys it was given, from the first one to far past i
 
   for count in 1..=50_000 / Int(probe_count) {
     layer.add(key_of(count))
-    deviation = (F64(count) / layer.bits_per_key()).sqrt()
+    deviation = (F64(count) / layer.shape.bits_per_key()).sqrt()
     expect (layer.added_keys() - F64(count)).abs() <= 4.0 * deviation
   }
 }

@@ -3,11 +3,9 @@
 part merging
 
 import bytes { Bytes }
+import ./errors { LayerErrors, Tally }
 import ./layer { Layer, Shape, max_word_count, overhead_bytes }
 import ./plan { Growth, HashWidth, Settings, SettingsError }
-
-// How far above its expected rate a narrow hash's true one is taken to be, at worst.
-const allowed_deviations = 4.0
 
 pub type Answer = definitely_new | probably_seen
 
@@ -173,30 +171,15 @@ pub data ErrorRate {
 }
 
 pub fn Stack.error_rate(self, width: HashWidth) -> ErrorRate {
-  // How much more often two items have the same hash than they would with 64 bits.
-  narrowing = F64(1).ldexp(-width) - plan.collision_rate
-
-  var estimate = 0.0, at_most = 0.0, variance = 0.0
+  var estimate = 0.0, tally = Tally {}
   for layer in @layers {
-    // However strict a layer is, a new item may have the same probes as one that's in it.
-    collisions = layer.estimated_keys() * plan.collision_rate
-    rate = min(layer.error_rate() + collisions, 1.0)
-
-    if width < 64 {
-      // A key is only added if no layer has it, so the layers' hashes don't overlap.
-      equal_hashes = min(layer.added_keys() * narrowing, 1.0)
-      estimate = min(estimate + equal_hashes, 1.0)
-      at_most += equal_hashes
-
-      // Chance decides how many other hashes pass, and how close the count of keys is.
-      variance += (rate + equal_hashes / layer.bits_per_key()) * narrowing
-    }
-
-    estimate += (1.0 - estimate) * rate
-    at_most += rate
+    errors = LayerErrors.of(layer.shape, layer.pass_rate(), width, () => layer.added_keys())
+    if width < 64 { estimate = min(estimate + errors.equal_hashes, 1.0) }
+    estimate += (1.0 - estimate) * errors.rate
+    tally = tally.with_layer(errors)
   }
 
-  ErrorRate { estimate, at_most: at_most + allowed_deviations * variance.sqrt() }
+  ErrorRate { estimate, at_most: tally.at_most() }
 }
 
 fn ErrorRate.meets(self, target: F64) -> Bool { @estimate <= target and @at_most <= target }

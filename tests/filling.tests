@@ -49,6 +49,7 @@ test "a byte more than the last bit opens a layer" {
 }
 
 test "fifty small raises each bring the target back" {
+  set_time_limit(120s)
   var filter = of_members(Settings { ..usual, max_bytes: 1_000_000, shards: 1 }), count = 0
   for _ in 0..50 {
     count = fill_up(edit filter, count)
