@@ -10,6 +10,7 @@ must not panic
 must terminate
 
 import splitmix
+import ./src/forecast { Forecast }
 import ./src/plan { HashWidth }
 import ./src/saving
 import ./src/stack { Stack }
@@ -94,6 +95,11 @@ pub fn Filter.status(self) -> Status {
 
   @stack.status(@width)
 }
+
+// How many more items can be reported as new with the status still :target_holds afterward. It's 0
+// under any other status. It errs low, by at most 2% plus 1,000 items if the ceiling is what ends
+// it.
+pub fn Filter.room(self) -> Int { Forecast(@stack, @width).room_under(@settings().max_bytes) }
 
 // The chance, from 0 to 1, that a new item would now be mistaken for a seen one.
 pub fn Filter.estimated_error_rate(self) -> F64 { @stack.error_rate(@width).estimate }

@@ -1,6 +1,6 @@
 // What each layer adds to a filter's errors, whether it's as it is now or as it's forecast to be.
 
-import ./layer { Shape }
+import ./layer { Layer, Shape }
 import ./plan { HashWidth, collision_rate }
 
 // How far above its expected rate a narrow hash's true one is taken to be, at worst.
@@ -37,11 +37,19 @@ pub inline fn LayerErrors.of(
   LayerErrors { rate, equal_hashes, variance }
 }
 
+pub fn LayerErrors.of_layer(layer: Layer, width: HashWidth) -> LayerErrors {
+  LayerErrors.of(layer.shape, layer.pass_rate(), width, () => layer.added_keys())
+}
+
 // The sum of some layers' errors.
 pub data Tally { rate: F64 = 0.0, variance: F64 = 0.0 }
 
 pub fn Tally.with_layer(self, layer: LayerErrors) -> Tally {
   Tally { rate: @rate + layer.equal_hashes + layer.rate, variance: @variance + layer.variance }
+}
+
+pub fn Tally.without_layer(self, layer: LayerErrors) -> Tally {
+  Tally { rate: @rate - layer.equal_hashes - layer.rate, variance: @variance - layer.variance }
 }
 
 pub fn Tally.at_most(self) -> F64 { @rate + allowed_deviations * @variance.sqrt() }

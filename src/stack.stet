@@ -125,7 +125,7 @@ fn Stack.layer_with_room(self) -> Int? { @layers.find_last_where(layer => not la
 // Returns none if the ceiling is used up.
 fn Stack.next_shape(self) -> Shape? { @settings.next_shape(@growth()) }
 
-fn Stack.growth(self) -> Growth {
+pub fn Stack.growth(self) -> Growth {
   top = @layers.max_by(layer => layer.shape.level) else never
   level = top.shape.level
   level_words =
@@ -173,7 +173,7 @@ pub data ErrorRate {
 pub fn Stack.error_rate(self, width: HashWidth) -> ErrorRate {
   var estimate = 0.0, tally = Tally {}
   for layer in @layers {
-    errors = LayerErrors.of(layer.shape, layer.pass_rate(), width, () => layer.added_keys())
+    errors = LayerErrors.of_layer(layer, width)
     if width < 64 { estimate = min(estimate + errors.equal_hashes, 1.0) }
     estimate += (1.0 - estimate) * errors.rate
     tally = tally.with_layer(errors)
@@ -182,7 +182,7 @@ pub fn Stack.error_rate(self, width: HashWidth) -> ErrorRate {
   ErrorRate { estimate, at_most: tally.at_most() }
 }
 
-fn ErrorRate.meets(self, target: F64) -> Bool { @estimate <= target and @at_most <= target }
+pub fn ErrorRate.meets(self, target: F64) -> Bool { @estimate <= target and @at_most <= target }
 
 pub fn Stack.status(self, width: HashWidth) -> Status {
   spec is_within_target = @error_rate(width).estimate <= @settings.error_target

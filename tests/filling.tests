@@ -55,7 +55,7 @@ test "fifty small raises each bring the target back" {
     count = fill_up(edit filter, count)
     expect filter.status() == :ceiling_reached
     filter.set_ceiling(filter.settings().max_bytes + 100_000)
-    expect filter.status() == :target_holds
+    expect filter.status() == :target_holds and filter.room() > 0
   }
 
   expect count_seen(filter, 0, count) == count and measured_error_rate(filter) < 0.001

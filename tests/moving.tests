@@ -14,7 +14,7 @@ test "the ceiling can come down to the memory in use, and no further" {
   filter.set_ceiling(4_080_704)
   for each_one in [Filter.restore(filter.hasher(), filter.save()), filter] {
     expect each_one.settings() == Settings { ..usual, max_bytes: 4_080_704 }
-    expect each_one.status() == :target_holds
+    expect each_one.status() == :target_holds and 399_000 <= each_one.room() <= 409_000
   }
 }
 
@@ -41,8 +41,9 @@ test "a ceiling that's raised in time takes no memory, and might as well have al
 test "raising the ceiling doesn't take back the errors of an overfilled layer" {
   var filter = of_members(Settings { ..usual, max_bytes: 1_000_000 }, 0, 450_000)
   expect filter.status() == :ceiling_reached
-  expect filter.estimated_error_rate().to_fixed(4) == "0.0019"
+  expect filter.estimated_error_rate().to_fixed(4) == "0.0019" and filter.room() == 0
 
   filter.set_ceiling(100_000_000)
   expect filter.status() == :target_missed and count_seen(filter, 0, 450_000) == 450_000
+  expect filter.room() == 0
 }

@@ -1,0 +1,125 @@
+// Forecasts how many more items a filter can take, by filling its layers on paper in the order that
+// `add` would, until the ceiling or the target ends it.
+
+import ./errors { LayerErrors, Tally }
+import ./layer { Layer, Shape, full_weight, max_probe_weight }
+import ./load { load_at, pass_rate_at }
+import ./plan { Growth, HashWidth, Settings }
+import ./stack { Stack }
+
+// A forecast of n items is lowered by so many times the square root of n, for chance. The count at
+// which a layer fills has a standard deviation of about half of one, or less.
+const allowed_deviations = 4.0
+
+// It's also lowered by this share. The formulas take the layers to be independent, which makes them
+// up to half of it too hopeful at loose targets.
+const allowed_bias = 0.01
+
+// Enough to find a layer's last item, however large it is.
+const halvings = 44
+
+// A filter as it's expected to be once every layer that it has is full.
+pub type Forecast {
+  settings: Settings,
+  width: HashWidth,
+  growth: Growth,
+  errors: Tally,
+  items: F64,
+  // Whether the errors reached the target first, in which case `items` stops there.
+  is_spent: Bool,
+}
+
+pub fn Forecast.new(stack: Stack, width: HashWidth) -> Forecast {
+  var forecast = Forecast {
+    settings: stack.settings,
+    width,
+    growth: stack.growth(),
+    errors: Tally {},
+    items: 0.0,
+    is_spent: not stack.error_rate(width).meets(stack.settings.error_target),
+  }
+
+  for layer in stack.layers {
+    forecast.errors = forecast.errors.with_layer(LayerErrors.of_layer(layer, width))
+  }
+
+  for layer in reverse stack.layers {
+    if forecast.is_spent or layer.is_full() { continue }
+    forecast.errors = forecast.errors.without_layer(LayerErrors.of_layer(layer, width))
+    forecast.fill(Start {
+      shape: layer.shape,
+      load: load_at(layer.pass_rate()),
+      keys: layer.added_keys(),
+    })
+  }
+
+  forecast
+}
+
+// How many more items the filter would have room for with this ceiling.
+pub fn Forecast.room_under(self, max_bytes: Int) -> Int {
+  items = @grown_to(max_bytes).items
+  (items * (1.0 - allowed_bias) - allowed_deviations * items.sqrt()).to_int_clamped(0)
+}
+
+fn Forecast.grown_to(self, max_bytes: Int) -> Forecast {
+  settings = Settings { ..@settings, max_bytes }
+  var grown = self
+  while not grown.is_spent and settings.next_shape(grown.growth) is some(shape) {
+    grown.growth = grown.growth.with_layer(shape)
+    grown.fill(Start { shape })
+  }
+
+  grown
+}
+
+// A layer as it is before it's filled.
+data Start { shape: Shape, load: F64 = 0.0, keys: F64 = 0.0 }
+
+// Adds the items that a layer takes, and its errors, which mustn't be in the tally yet.
+fn Forecast.fill(edit self, start: Start) {
+  limit = F64(start.shape.mean_weight_limit) / F64(full_weight)
+  var end = max(load_at(limit - headroom(start.shape)), start.load)
+
+  if not @keeps_target(start, end) {
+    @is_spent = true
+    var over = end
+    end = start.load
+    for _ in 0..halvings {
+      middle = (end + over) / 2.0
+      if @keeps_target(start, middle) { end = middle } else { over = middle }
+    }
+  }
+
+  @items += start.new_items_until(end)
+  @errors = @errors_with(start, end)
+}
+
+fn Forecast.keeps_target(self, start: Start, load: F64) -> Bool {
+  @errors_with(start, load).at_most() <= @settings.error_target
+}
+
+// With the headroom, a full layer is taken to be at its limit, which it can't pass.
+fn Forecast.errors_with(self, start: Start, load: F64) -> Tally {
+  pass_rate = pass_rate_at(load) + headroom(start.shape)
+  keys = start.keys + start.keys_until(load)
+  @errors.with_layer(LayerErrors.of(start.shape, pass_rate, @width, () => keys))
+}
+
+// The most that one item can add to a pass rate. A layer is full once it has less than that left.
+fn headroom(shape: Shape) -> F64 {
+  F64(shape.probe_count) * F64(max_probe_weight) / F64(full_weight) / F64(shape.word_count)
+}
+
+fn Start.keys_until(self, load: F64) -> F64 {
+  (load - @load) * F64(@shape.word_count) / F64(@shape.probe_count)
+}
+
+// Some of those keys pass the layer on the way, and so aren't reported as new. Simpson's rule gives
+// the share that do.
+fn Start.new_items_until(self, load: F64) -> F64 {
+  passing = @rate_at(@load) + 4.0 * @rate_at((@load + load) / 2.0) + @rate_at(load)
+  @keys_until(load) * (1.0 - passing / 6.0)
+}
+
+fn Start.rate_at(self, load: F64) -> F64 { @shape.error_rate(pass_rate_at(load)) }

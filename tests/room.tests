@@ -1,0 +1,91 @@
+// The room that a filter reports, beside the items that it then really takes.
+import growing_filter { Filter, Hasher, Settings }
+import random
+import ./helpers { add_rows, empty, filled, hash_row, identity, of_members, roomy, usual }
+
+// Adds random items until the target is lost, and holds the room to the count that kept it.
+fn expect_true_room(edit filter: Filter<Int>, edit rng: random.Rng) {
+  room = filter.room()
+  hash_count = 1 << min(filter.hasher().width, 62)
+  var count = 0
+  while count < room {
+    count += Int(filter.add(rng.below(hash_count)) == :definitely_new)
+  }
+
+  if room > 0 { expect filter.status() == :target_holds }
+
+  while filter.status() == :target_holds {
+    count += Int(filter.add(rng.below(hash_count)) == :definitely_new)
+  }
+
+  expect filter.room() == 0
+  if filter.status() == :ceiling_reached { expect room >= count - count / 50 - 1000 }
+}
+
+test "an empty filter's room counts the layers that aren't open yet" {
+  expect 344_000 <= of_members(Settings { ..usual, max_bytes: 1_000_000 }).room() <= 355_000
+}
+
+fn low_bits(row: Int) -> u64 { hash_row(row, 0) & 0xffff_ffff }
+
+test "a narrow hash ends the room before the ceiling does" {
+  filter = Filter.new(Hasher("xxh64, low half", low_bits, sample: -1, width: 32), usual)
+  expect 2_700_000 <= filter.room() <= 2_885_000
+}
+
+test "the room is a little under what fits, at loose and strict targets" {
+  error_target = each(0.9, 0.1, 0.001, 1e-9)
+  initial_capacity = each(1, 5000)
+  settings = Settings { error_target, max_bytes: 200_000, initial_capacity, shards: 1 }
+  var filter = filled(settings, 0, each(0, 9000)), rng = random.new(1)
+  expect_true_room(edit filter, edit rng)
+}
+
+test "the room counts what merges have spent" {
+  var filter = empty(Settings { ..roomy, shards: 1 }), rng = random.new(1)
+  for shard in 0..3 {
+    filter.merge(filled(filter.settings(), shard * 700, (shard + 1) * 700))
+  }
+
+  expect 0 < filter.room() < empty(filter.settings()).room() / 100
+  expect_true_room(edit filter, edit rng)
+  expect filter.status() == :target_missed
+}
+
+type Halvings = Int where 1 <= it <= 60
+type Width = Int where 8 <= it <= 64
+type Count = Int where 0 <= it <= 2000
+
+test "the room is true after any merges, overfilling and raises, at any width" (
+  halvings: Halvings,
+  width: Width,
+  initial_capacity: u8,
+  counts: [Count; 3],
+  raises: [u16; 2],
+  seed: u64,
+) {
+  hasher = Hasher("identity", identity, sample: 0, width)
+  settings = Settings {
+    error_target: F64(1.9).ldexp(-halvings),
+    max_bytes: 10_000,
+    initial_capacity: Int(initial_capacity) + 1,
+  }
+
+  var filter = Filter.new(hasher, Settings { ..settings, max_bytes: 30_000 })
+  var rng = random.new(seed)
+  for count in counts {
+    var other = Filter.new(hasher, settings)
+    for _ in 0..count { _ = other.add(rng.below(1 << min(width, 62))) }
+    filter.merge(other)
+  }
+
+  for raise in raises {
+    filter.set_ceiling(filter.memory_bytes() + Int(raise) / 4)
+    expect_true_room(edit filter, edit rng)
+  }
+}
+
+test "the room under the highest ceiling ends at the 2 TiB layer" {
+  room = empty(Settings { ..usual, max_bytes: Int.max_value() }).room()
+  expect 1 << 39 < room < 1 << 41
+}
