@@ -101,6 +101,10 @@ pub fn Filter.status(self) -> Status {
 // it.
 pub fn Filter.room(self) -> Int { Forecast(@stack, @width).room_under(@settings().max_bytes) }
 
+// The ceiling that `set_ceiling` needs for `room` to be at least so many items, which may be lower
+// than the present one. It's none if no ceiling would do.
+pub fn Filter.ceiling_for(self, items: Int) -> Int? { Forecast(@stack, @width).ceiling_for(items) }
+
 // The chance, from 0 to 1, that a new item would now be mistaken for a seen one.
 pub fn Filter.estimated_error_rate(self) -> F64 { @stack.error_rate(@width).estimate }
 

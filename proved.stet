@@ -61,6 +61,13 @@ pub fn moving_the_ceiling_changes_nothing_else(
   filter.set_ceiling(max_bytes)
 }
 
+pub fn the_ceiling_that_is_needed_can_be_set(edit filter: Filter<Int>, items: Int) {
+  claim succeeds
+  claim if items <= 0 { filter.settings().max_bytes == filter.memory_bytes() }
+
+  if filter.ceiling_for(items) is some(max_bytes) { filter.set_ceiling(max_bytes) }
+}
+
 pub fn added_item_stays_seen(edit filter: Filter<Int>, item: Int, later: [Int]) {
   claim filter.check(item) == :probably_seen
 

@@ -30,6 +30,8 @@ pub type Forecast {
 }
 
 pub fn Forecast.new(stack: Stack, width: HashWidth) -> Forecast {
+  claim result.memory_bytes() == stack.memory_bytes()
+
   var forecast = Forecast {
     settings: stack.settings,
     width,
@@ -58,14 +60,69 @@ pub fn Forecast.new(stack: Stack, width: HashWidth) -> Forecast {
 
 // How many more items the filter would have room for with this ceiling.
 pub fn Forecast.room_under(self, max_bytes: Int) -> Int {
+  require max_bytes >= @memory_bytes()
+
   items = @grown_to(max_bytes).items
   (items * (1.0 - allowed_bias) - allowed_deviations * items.sqrt()).to_int_clamped(0)
 }
 
+// The lowest ceiling with room for so many items, or none if there isn't one.
+pub fn Forecast.ceiling_for(self, items: Int) -> Int? {
+  claim if result is some(max_bytes) { max_bytes >= @memory_bytes() }
+  claim if items <= 0 { result == @memory_bytes() }
+
+  var low = @memory_bytes()
+  if items <= 0 or @room_under(low) >= items { return low }
+
+  var high = @grown_to(Int.max_value()).memory_bytes()
+  if @room_under(high) < items { high = @roomiest_ceiling(high) }
+  if @room_under(high) < items { return none }
+
+  while high - low > 1 {
+    decreases high - low
+
+    middle = low + (high - low) / 2
+    if @room_under(middle) >= items { high = middle } else { low = middle }
+  }
+
+  high
+}
+
+// The room nearly always rises with the ceiling. But a sparse layer's count of keys runs high, so
+// where equal 64-bit hashes spend the target, a smaller last layer can take more items.
+fn Forecast.roomiest_ceiling(self, highest: Int) -> Int {
+  require highest >= @memory_bytes()
+  claim result >= @memory_bytes()
+
+  var low = @memory_bytes(), high = highest
+  while high - low > 2 {
+    decreases high - low
+
+    third = (high - low) / 3
+    lower = @grown_to(low + third)
+    if not lower.is_spent or lower.items < @grown_to(high - third).items {
+      low += third
+    } else {
+      high -= third
+    }
+  }
+
+  high
+}
+
+pub fn Forecast.memory_bytes(self) -> Int { @growth.memory_bytes }
+
 fn Forecast.grown_to(self, max_bytes: Int) -> Forecast {
+  require max_bytes >= @memory_bytes()
+  claim result.memory_bytes() >= @memory_bytes()
+
   settings = Settings { ..@settings, max_bytes }
   var grown = self
-  while not grown.is_spent and settings.next_shape(grown.growth) is some(shape) {
+  while not grown.is_spent {
+    invariant @memory_bytes() <= grown.memory_bytes() <= max_bytes
+    decreases max_bytes - grown.memory_bytes()
+
+    shape = settings.next_shape(grown.growth) else break
     grown.growth = grown.growth.with_layer(shape)
     grown.fill(Start { shape })
   }

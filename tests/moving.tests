@@ -42,6 +42,7 @@ test "raising the ceiling doesn't take back the errors of an overfilled layer" {
   var filter = of_members(Settings { ..usual, max_bytes: 1_000_000 }, 0, 450_000)
   expect filter.status() == :ceiling_reached
   expect filter.estimated_error_rate().to_fixed(4) == "0.0019" and filter.room() == 0
+  expect filter.ceiling_for(1) is none
 
   filter.set_ceiling(100_000_000)
   expect filter.status() == :target_missed and count_seen(filter, 0, 450_000) == 450_000

@@ -30,7 +30,7 @@ fn low_bits(row: Int) -> u64 { hash_row(row, 0) & 0xffff_ffff }
 
 test "a narrow hash ends the room before the ceiling does" {
   filter = Filter.new(Hasher("xxh64, low half", low_bits, sample: -1, width: 32), usual)
-  expect 2_700_000 <= filter.room() <= 2_885_000
+  expect 2_700_000 <= filter.room() <= 2_885_000 and filter.ceiling_for(5_000_000) is none
 }
 
 test "the room is a little under what fits, at loose and strict targets" {

@@ -1,0 +1,71 @@
+// The ceiling that's needed for so many more items.
+import growing_filter { Filter, Hasher, Settings }
+import ./helpers { empty, filled, identity, of_members, roomy, usual }
+
+fn room_under(filter: Filter<Int>, max_bytes: Int) -> Int {
+  var moved = copy filter
+  moved.set_ceiling(max_bytes)
+  moved.room()
+}
+
+// This ceiling has room for some items, so the answer for that many can't be much higher.
+fn expect_answer_near_or_under(filter: Filter<Int>, max_bytes: Int) {
+  items = room_under(filter, max_bytes)
+  needed = filter.ceiling_for(items) else panic("{max_bytes} bytes would do")
+  expect room_under(filter, needed) >= items and needed <= max_bytes + max_bytes / 50 + 4096
+}
+
+test "no items need just the memory in use" {
+  items = each(0, -1, Int.min_value())
+  expect of_members(usual).ceiling_for(items) == 32_192
+  filter = filled(roomy, 0, 5000)
+  expect filter.ceiling_for(items) == filter.memory_bytes()
+}
+
+test "an empty filter knows the ceiling for five million rows" {
+  filter = of_members(Settings { ..usual, max_bytes: 1_000_000 })
+  needed = filter.ceiling_for(5_000_000) else panic("some ceiling would do")
+  expect needed <= 16_000_000 and room_under(filter, needed) >= 5_000_000
+}
+
+test "no ceiling gets past the 2 TiB layer" {
+  expect empty(usual).ceiling_for(each(1 << 42, Int.max_value())) is none
+}
+
+type Halvings = Int where 1 <= it <= 60
+type Width = Int where 8 <= it <= 64
+type Scale = Int where 0 <= it <= 28
+
+test "the answer gives the room, and no ceiling that's much lower does" (
+  halvings: Halvings,
+  width: Width,
+  counts: [u8; 4],
+  extra: u16,
+  scale: Scale,
+) {
+  hasher = Hasher("identity", identity, sample: 0, width)
+  settings = Settings { ..roomy, error_target: F64(1.9).ldexp(-halvings), max_bytes: 12_000 }
+  var filter = Filter.new(hasher, Settings { ..settings, max_bytes: 48_000 })
+  for shard, count in counts {
+    var other = Filter.new(hasher, settings)
+    for n in 0..5 * Int(count) { _ = other.add(shard * 10_000 + n) }
+    filter.merge(other)
+  }
+
+  expect_answer_near_or_under(filter, filter.memory_bytes() + (Int(extra) << scale))
+}
+
+test "a ceiling is found even where it has more room than a higher one" {
+  var peaks = 0
+  for target in 100..130 {
+    filter = empty(Settings { ..usual, error_target: F64(target) * 2e-16 })
+    most = room_under(filter, Int.max_value())
+    for max_bytes in 1_000_000..8_000_000 by 100_000 {
+      if room_under(filter, max_bytes) <= most { continue }
+      peaks += 1
+      expect_answer_near_or_under(filter, max_bytes)
+    }
+  }
+
+  expect peaks > 0
+}
