@@ -88,7 +88,7 @@ pub fn Filter.status(self) -> Status {
   claim if @has_room() and @is_within_target() {
     result == :target_holds
   } else {
-    (result == :ceiling_reached) == @stack.needs_higher_ceiling()
+    (result == :ceiling_reached) == @stack.needs_higher_ceiling(@is_within_target())
   }
 
   claim if result != :ceiling_reached { (result == :target_holds) == @is_within_target() }
@@ -148,3 +148,6 @@ pub spec fn Filter.is_within_target(self) -> Bool {
   target = @settings().error_target
   @estimated_error_rate() <= target and @stack.error_rate(@width).at_most <= target
 }
+
+// Whether every layer is full, and there's no other to open under this ceiling.
+pub spec fn Filter.is_full_for_good(self) -> Bool { @stack.is_at_ceiling() }

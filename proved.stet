@@ -92,7 +92,12 @@ pub fn add_answers_as_check_does(edit filter: Filter<Int>, item: Int) -> Bool {
 // This is about every filter, whatever it has been through.
 pub fn the_ceiling_is_never_reached_early(filter: Filter<Int>) -> Bool {
   claim if result {
-    3 * filter.memory_bytes() > filter.settings().max_bytes or filter.memory_bytes() > 1 << 40
+    3 * filter.memory_bytes() > filter.settings().max_bytes or filter.memory_bytes() > 63 << 34
+  }
+
+  spec unused = filter.settings().max_bytes - filter.memory_bytes()
+  claim if result and filter.is_within_target() and filter.memory_bytes() <= 63 << 34 {
+    unused <= 4096 or 100 * unused <= filter.settings().max_bytes
   }
 
   filter.status() == :ceiling_reached
@@ -104,8 +109,10 @@ pub fn the_ceiling_is_never_reached_early(filter: Filter<Int>) -> Bool {
 // out takes `ln` and `sqrt`, which no proof here follows, so src/stack.tests checks it.
 pub fn the_ceiling_stays_reached(edit filter: Filter<Int>, item: Int) {
   claim if (old filter).status() == :ceiling_reached and filter.status() != :ceiling_reached {
-    (old filter).has_room() and not (old filter).is_within_target() and filter.is_within_target()
+    not (old filter).is_within_target() and filter.is_within_target()
   }
+
+  claim if (old filter).is_full_for_good() { filter.status() == :ceiling_reached }
 
   _ = filter.add(item)
 }
@@ -162,7 +169,7 @@ pub fn merging_with_room_to_spare(edit filter: Filter<Int>, other: Filter<Int>) 
   spec both = (old filter).memory_bytes() + other.memory_bytes()
   claim if not is_alike { fails } else if both <= settings.max_bytes { succeeds }
 
-  claim if 3 * both <= settings.max_bytes and both <= 1 << 40 {
+  claim if 3 * both <= settings.max_bytes and both <= 63 << 34 {
     filter.status() != :ceiling_reached
   }
 

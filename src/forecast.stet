@@ -69,6 +69,7 @@ pub fn Forecast.room_under(self, max_bytes: Int) -> Int {
 // The lowest ceiling with room for so many items, or none if there isn't one.
 pub fn Forecast.ceiling_for(self, items: Int) -> Int? {
   claim if result is some(max_bytes) { max_bytes >= @memory_bytes() }
+  claim if items > 0 and result is some(max_bytes) { @room_under(max_bytes) >= items }
   claim if items <= 0 { result == @memory_bytes() }
 
   var low = @memory_bytes()
@@ -79,6 +80,7 @@ pub fn Forecast.ceiling_for(self, items: Int) -> Int? {
   if @room_under(high) < items { return none }
 
   while high - low > 1 {
+    invariant @memory_bytes() <= low <= high and @room_under(high) >= items
     decreases high - low
 
     middle = low + (high - low) / 2

@@ -115,9 +115,11 @@ pub data Growth {
   level: Size,
   level_words: Int,
   memory_bytes: Int,
-} where level_words >= 0, memory_bytes >= 0
+} where 0 <= level_words <= memory_bytes
 
 internal fn Growth.with_layer(self, shape: Shape) -> Growth {
+  require shape.memory_bytes() <= Int.max_value() - @memory_bytes
+
   earlier_words = if shape.level == @level { @level_words } else { 0 }
   Growth {
     level: shape.level,
@@ -129,6 +131,19 @@ internal fn Growth.with_layer(self, shape: Shape) -> Growth {
 // The layer to open once the others are full, or none if that's as far as the filter can grow.
 internal fn Settings.next_shape(self, growth: Growth) -> Shape? {
   require growth.memory_bytes <= @max_bytes
+  claim (result is not none) == @can_grow(growth.level, growth.level_words, growth.memory_bytes)
+  claim if result is some(shape) {
+    @allows(shape)
+      and shape.has_room_for_an_item()
+      and growth.memory_bytes + shape.memory_bytes() <= @max_bytes
+  }
+
+  // After a whole level comes a layer of twice its words, or one that takes all that's left.
+  claim if result is some(shape)
+      and @shape(growth.level) is some(whole)
+      and growth.level_words >= whole.word_count {
+    shape.word_count == min(2 * whole.word_count, (@max_bytes - growth.memory_bytes - 64) / 8)
+  }
 
   // A sliver of a level would have too small a share to hold many items.
   whole_words = try @word_count(growth.level)
@@ -149,6 +164,9 @@ fn Settings.ignorable_bytes(self) -> Int { max(ignored_bytes, @max_bytes / 100) 
 
 // Whether a filter with these settings could have opened such a layer, under some ceiling.
 internal fn Settings.allows(self, shape: Shape) -> Bool {
+  claim never panics
+  claim terminates
+
   whole = @shape(shape.level) else return false
   can_cut(whole, shape.word_count) and cut(whole, shape.word_count) == shape
 }
@@ -163,7 +181,9 @@ fn can_cut(whole: Shape, word_count: Int) -> Bool {
 // The limit has to leave room for an item. That only raises it for the very smallest cuts at
 // targets of about a half or more, which are then full after an item or two.
 fn cut(whole: Shape, word_count: Int) -> Shape {
-  require can_cut(whole, word_count)
+  require can_cut(whole, word_count), whole.has_room_for_an_item()
+  claim result.level == whole.level and result.word_count == word_count
+  claim result.has_room_for_an_item()
 
   if word_count == whole.word_count { return whole }
   fraction = F64(word_count) / F64(whole.word_count)
@@ -173,6 +193,8 @@ fn cut(whole: Shape, word_count: Int) -> Shape {
 }
 
 fn Settings.word_count(self, level: Size) -> Int? {
+  claim if result is some(word_count) { spare_words_per_probe <= word_count <= max_word_count }
+
   first_words = try @first_word_count()
   if level > max_level or first_words > max_word_count >> level { return none }
   first_words << level
@@ -197,6 +219,16 @@ fn probes_for(error_share: F64, most: u8) -> u8 {
   }
 
   most
+}
+
+// Whether a filter that has grown this far has another layer to open. That's the rest of its top
+// level, or else the next level, if it fits or more than the ceiling's last bit is left.
+pub spec fn Settings.can_grow(self, level: Size, level_words: Int, memory_bytes: Int) -> Bool {
+  whole = @shape(level) else return false
+  rest = whole.word_count - level_words
+  wanted = if rest >= 504 and rest >= whole.word_count / 64 { rest } else { 2 * whole.word_count }
+  spare = @max_bytes - memory_bytes
+  wanted <= 1 << 38 and (8 * wanted + 64 <= spare or (spare > 4096 and 100 * spare > @max_bytes))
 }
 
 // Whether they differ in nothing but their ceilings.

@@ -74,13 +74,17 @@ pub fn Stack.add(edit self, key: u64) -> Answer {
   // Adding never undoes that.
   claim if (old self).is_at_ceiling() { @is_at_ceiling() }
   claim if not (old self).keeps_to_shares() { not @keeps_to_shares() }
+  claim if not (old self).can_double() { not @can_double() }
 
-  // It grows exactly when a new item finds every layer full, and one twice the largest would fit.
+  // However it decides to grow, it overfills no layer while more than the last bit is left.
+  claim if (old self).keeps_to_shares() and not @keeps_to_shares() { (old self).has_used_ceiling() }
+
+  // It grows exactly when a new item finds every layer full, and there's another to open.
   spec grows =
-    result == :definitely_new and not (old self).has_layer_with_room() and (old self).can_double()
+    result == :definitely_new and not (old self).has_layer_with_room() and (old self).can_grow()
   claim @layers.size == old @layers.size + Int(grows)
   claim if grows {
-    (old self).is_twice_the_largest(@layers[@layers.size - 1].shape)
+    (old self).doubles_or_fills(@layers[@layers.size - 1].shape)
   } else {
     @size_in_bytes() == (old self).size_in_bytes()
   }
@@ -88,7 +92,9 @@ pub fn Stack.add(edit self, key: u64) -> Answer {
   if @check(key) == :probably_seen { return :probably_seen }
 
   index = @make_room()
+  spec shapes = shapes_of(@layers)
   @layers[index].add(key)
+  prove shapes_of(@layers) == shapes
   :definitely_new
 }
 
@@ -96,11 +102,12 @@ pub fn Stack.add(edit self, key: u64) -> Answer {
 fn Stack.make_room(edit self) -> Size {
   claim result < @layers.size
   claim @layers[result].has_room() == not (old self).is_at_ceiling()
-  claim if not (old self).has_layer_with_room() and (old self).can_double() {
+  claim if (old self).is_at_ceiling() { (old self).has_used_ceiling() }
+  claim if not (old self).has_layer_with_room() and (old self).can_grow() {
     result == old @layers.size
       and @layers.size == result + 1
       and identical(@layers[..result], old @layers)
-      and (old self).is_twice_the_largest(@layers[result].shape)
+      and (old self).doubles_or_fills(@layers[result].shape)
       and @layers[result].keeps_to_share()
   } else {
     identical(self, old self)
@@ -123,13 +130,36 @@ fn push_exactly(edit layers: List<Layer>, take layer: Layer) {
 fn Stack.layer_with_room(self) -> Int? { @layers.find_last_where(layer => not layer.is_full()) }
 
 // Returns none if the ceiling is used up.
-fn Stack.next_shape(self) -> Shape? { @settings.next_shape(@growth()) }
+fn Stack.next_shape(self) -> Shape? {
+  claim (result is not none) == @can_grow()
+  claim if result is none { @has_used_ceiling() }
+  claim if @has_whole_layers() and @can_double() { result is not none }
+  claim if result is some(shape) {
+    @settings.allows(shape)
+      and shape.has_room_for_an_item()
+      and @size_in_bytes() + shape.memory_bytes() <= @settings.max_bytes
+      and @doubles_or_fills(shape)
+  }
+
+  @settings.next_shape(@growth())
+}
 
 pub fn Stack.growth(self) -> Growth {
+  claim result.level == top_level(shapes_of(@layers))
+  claim result.level_words == words_at(shapes_of(@layers), result.level)
+  claim result.memory_bytes == @size_in_bytes()
+    and result.memory_bytes == bytes_of(shapes_of(@layers))
+  claim 8 * result.level_words + 64 <= result.memory_bytes
+  claim every layer in @layers { layer.shape.level <= result.level }
+  claim any layer in @layers {
+    layer.shape.level == result.level and layer.shape.word_count <= result.level_words
+  }
+
   top = @layers.max_by(layer => layer.shape.level) else never
   level = top.shape.level
   level_words =
     @layers.sum(layer => i128(if layer.shape.level == level { layer.shape.word_count } else { 0 }))
+  proof a_level_is_part_of_the_memory(shapes_of(@layers), level)
   Growth { level, level_words: Int(level_words), memory_bytes: @memory_bytes() }
 }
 
@@ -190,12 +220,16 @@ pub fn Stack.status(self, width: HashWidth) -> Status {
   claim if @has_layer_with_room() and is_within_target {
     result == :target_holds
   } else {
-    (result == :ceiling_reached) == @needs_higher_ceiling()
+    (result == :ceiling_reached) == @needs_higher_ceiling(is_within_target)
   }
 
   claim if result != :ceiling_reached { (result == :target_holds) == is_within_target }
+  claim if result == :ceiling_reached and not @has_used_ceiling() {
+    not is_within_target and not @keeps_to_shares() and not @can_double()
+  }
 
   if @layer_with_room() is none and @next_shape() is none { return :ceiling_reached }
+  prove not @is_at_ceiling()
   if @error_rate(width).meets(@settings.error_target) { return :target_holds }
 
   // An overfull layer may have come from a filter with a lower ceiling than this one's.
@@ -220,11 +254,37 @@ pub spec fn Stack.keeps_to_shares(self) -> Bool {
 
 // The rest say when a filter should grow. They use none of the code that decides it.
 
-pub spec fn Stack.is_at_ceiling(self) -> Bool { not @has_layer_with_room() and not @can_double() }
+pub spec fn Stack.is_at_ceiling(self) -> Bool { not @has_layer_with_room() and not @can_grow() }
 
 // Whether the ceiling is what stands in its way, unless it still has room within its target.
-pub spec fn Stack.needs_higher_ceiling(self) -> Bool {
-  not @can_double() and (not @has_layer_with_room() or not @keeps_to_shares())
+pub spec fn Stack.needs_higher_ceiling(self, is_within_target: Bool) -> Bool {
+  @is_at_ceiling() or (not is_within_target and not @keeps_to_shares() and not @can_double())
+}
+
+pub spec fn Stack.can_grow(self) -> Bool {
+  shapes = shapes_of(@layers)
+  level = top_level(shapes)
+  @settings.can_grow(level, words_at(shapes, level), bytes_of(shapes))
+}
+
+// Whether all but the ceiling's last bit is used, and over a third of it. Or else the filter is
+// within a 64th of 1 TiB, and may need a layer of over 2 TiB.
+pub spec fn Stack.has_used_ceiling(self) -> Bool {
+  spare = @settings.max_bytes - @size_in_bytes()
+  is_last_bit = spare <= 4096 or 100 * spare <= @settings.max_bytes
+  (is_last_bit and 3 * @size_in_bytes() > @settings.max_bytes) or @size_in_bytes() > 63 << 34
+}
+
+pub spec fn Stack.has_whole_layers(self) -> Bool {
+  every layer in @layers { @settings.shape(layer.shape.level) == layer.shape }
+}
+
+// Until a layer has been cut, the next is twice the largest if that fits, and else takes what's
+// left.
+pub spec fn Stack.doubles_or_fills(self, shape: Shape) -> Bool {
+  if not @has_whole_layers() { return true }
+  if @can_double() { return @is_twice_the_largest(shape) }
+  @settings.max_bytes - @size_in_bytes() - (8 * shape.word_count + 64) < 8
 }
 
 pub spec fn Stack.has_layer_with_room(self) -> Bool {
@@ -246,4 +306,30 @@ pub spec fn Stack.is_twice_the_largest(self, shape: Shape) -> Bool {
 
 pub spec fn Stack.size_in_bytes(self) -> Int {
   @layers.sum(layer => 8 * layer.shape.word_count + 64)
+}
+
+spec fn top_level(shapes: [Shape]) -> Size {
+  claim every shape in shapes { shape.level <= result }
+  claim shapes.is_empty() or any shape in shapes { shape.level == result }
+  decreases shapes.size
+
+  last = shapes.last() else return 0
+  max(top_level(shapes[..shapes.size - 1]), last.level)
+}
+
+spec fn words_at(shapes: [Shape], level: Size) -> Int {
+  shapes.sum(shape => if shape.level == level { shape.word_count } else { 0 })
+}
+
+proof fn a_level_is_part_of_the_memory(shapes: [Shape], level: Size) {
+  claim 0 <= 8 * words_at(shapes, level) <= bytes_of(shapes) - 64 * shapes.size
+  claim every shape in shapes {
+    if shape.level == level { shape.word_count <= words_at(shapes, level) }
+  }
+
+  decreases shapes.size
+
+  if not shapes.is_empty() {
+    a_level_is_part_of_the_memory(shapes[..shapes.size - 1], level)
+  }
 }
