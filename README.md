@@ -36,17 +36,20 @@ demo/main.stet also merges two filters and runs into the ceiling. Build it with
 | `check(item)` | Says whether the item has been seen. |
 | `add(item)` | Says the same, and records the item. It never refuses one. |
 | `status()` | Says whether the error target still holds (see below). |
+| `room()` | About how many more items can be reported as new with the target still holding. |
+| `ceiling_for(items)` | The ceiling that has room for so many more, or none if no ceiling would do. |
+| `set_ceiling(max_bytes)` | Moves the ceiling, or fails with a `CeilingError` if that's under the memory in use. |
 | `estimated_error_rate()` | The chance that a new item would now be mistaken for a seen one. |
 | `memory_bytes()`, `layer_count()` | How far the filter has grown. |
 | `merge(other)` | Adds another filter's items, or fails with a `MergeError`. |
 | `save()`, `Filter.restore(hasher, bytes)` | Write and read it as bytes. Reading may fail with a `RestoreError`. |
-| `settings()`, `hasher()` | What it was made with. |
+| `settings()`, `hasher()` | What it was made with, and its ceiling as last set. |
 
 | Setting | Default | Meaning |
 |-|-|-|
 | `error_target` | | The largest share of new items that may be mistaken for seen ones. |
 | `max_bytes` | | The memory ceiling. Memory is only taken as layers are opened. |
-| `initial_capacity` | 10,000 | About how many items the first layer holds. Each later one is twice the size. |
+| `initial_capacity` | 10,000 | About how many items the first layer holds. Each later one is twice the size, if that fits. |
 | `shards` | 2 | How many filters, this one included, can each be merged once within the target. |
 
 **The hash** is yours, and items can be of any type. If strangers choose the items, use a keyed
@@ -65,20 +68,36 @@ sample's hash from the hasher that restores it, and is protected by that from it
 
 **The status** is one of:
 - `:target_holds`. You always get this while some layer has room and the errors are within the target.
-- `:ceiling_reached`: there's no room for another layer, and either every layer is full, or one was
-  overfilled and the errors are over the target. The filter still takes items and forgets none, but
-  its error rate climbs toward 1.
+- `:ceiling_reached`: every layer is full and the ceiling is used up. Or else a layer was overfilled,
+  the errors are over the target, and a layer twice the largest wouldn't fit. The filter still takes
+  items and forgets none, but its error rate climbs toward 1.
 - `:target_missed`: the layers' error rates add up to more than the target for another reason. You
-  merged more than `shards` allows for (see below), or merged a filter that was overfilled under a
+  merged more than `shards` allows for (see below), or a layer was overfilled under a
   lower ceiling, or the hash is too narrow for so many items at this target.
+
+**The ceiling.** When a doubled layer won't fit, the filter opens a smaller one in what's left. It may
+leave 1% unused, or 4,096 bytes if that's more. Raise the ceiling before it's reported, since that
+can't take back the errors of an overfilled layer:
+
+```stet
+if seen.room() < batch.size {
+  seen.set_ceiling(seen.ceiling_for(batch.size) else panic("no ceiling would keep the target"))
+}
+```
+Each small raise adds a layer, which slows lookups, so ask for several batches at once if you can.
+`room()` allows for unopened layers, merges and the hash's width, and is 0 unless the target holds. It
+errs low, by at most 2% plus 1,000 items where the ceiling ends it. Neither question changes the filter
+or reads its bits, and the two together took 0.3 ms when asking about 500 billion items.
 
 **Merging** needs the same hasher and settings, apart from `max_bytes`. Full layers are kept side by
 side while they fit, so the result can take the memory and the lookup time of both filters. Merge
 each filter once, when it's finished. One that has grown since you last merged it may count as
-another shard, so keeping two filters in step by merging can lose the target.
+another shard, so keeping two filters in step by merging can lose the target. Filters with equal
+settings that have only been added to always merge. Others that have smaller layers may be refused
+unless the ceiling has room for both.
 
 **Size and speed.** At a target of 0.001, an item takes 3 to 7 bytes once a few layers have filled.
-Since layers double, allow the higher figure in your ceiling. On one core, bench/main.stet added a
+A filter that has used up its ceiling is near the lower figure. On one core, bench/main.stet added a
 million items in 0.06 s and 4 MB, and 30 million in 9 s and 132 MB.
 
 ## What's proved
@@ -91,27 +110,35 @@ filter is made of. They suppose that your hash returns, and that memory doesn't 
 - `add` answers as `check` would have, and adding an item that's reported as seen changes nothing.
 - The memory that a filter reports is 8 bytes for each word of bits and 64 for each layer, and is
   never over its ceiling.
-- `add` opens a layer exactly when a new item finds them all full, and one that's twice the largest
-  would fit under the ceiling and within 2 TiB. It takes a layer past its limit only when all are
-  full and no other fits.
+- `set_ceiling` succeeds exactly from the memory in use upward, and changes no answer, other setting
+  or reported memory. A refusal changes nothing. What `ceiling_for` returns can always be set, and for
+  0 items or fewer it's the memory in use.
+- `add` opens a layer exactly when a new item finds them all full, and either the next one fits or
+  more than the ceiling's last bit is left, within the 2 TiB limit. The last bit is 1%, or 4,096 bytes
+  if that's more. Until there's a smaller layer, the new one is twice the largest if that fits, and
+  otherwise takes what's left. `add` takes a layer past its limit only when all are full and no other
+  can be opened.
 - The status is `:target_holds` whenever some layer has room and the errors are within the target,
   whatever the filter has been through. "Within" means that the estimate, and the sum of the rates
   worked out for the layers, both meet it. For a narrow hash, that sum has a margin for chance.
   Working out those rates is only tested, but the counts that they start from are proved: how many
   bits a layer has set, and how many of the possible probes those would let through.
-- In any other state, it's `:ceiling_reached` exactly when no other layer fits, and either all are
-  full or one is past its limit. Failing that, it's `:target_holds` exactly when the errors are
-  within the target. No filter reports the ceiling while it takes at most a third of it, and at most
-  1 TiB.
-- Adding never clears `:ceiling_reached` if every layer is full. If one has room, adding could only
-  clear it by lowering the errors. That it never lowers them is only tested.
+- In any other state, it's `:ceiling_reached` exactly when all the layers are full and no other can
+  be opened, or when one is past its limit, the errors are over the target and twice the largest
+  wouldn't fit. Failing that, it's `:target_holds` exactly when the errors are within the target.
+- Up to 1,008 GiB, no filter reports the ceiling while it takes at most a third of it, or while its
+  errors are within the target and more than the last bit is left.
+- Adding never clears `:ceiling_reached` if every layer is full and no other can be opened. Otherwise
+  adding could only clear it by lowering the errors. That it never lowers them is only tested, smaller
+  layers included. The prover can't show that `ln`, `log1p`, `powi` and `sqrt` never fall. Other formulas would
+  change the status at its boundary, and remembering it would mean working out the errors in `add`.
 - A merge is refused if the hash functions aren't `==`, if the names, widths or samples' hashes
   differ, or if any setting but `max_bytes` does. A refused merge changes nothing, and merging filters
   with identical hashers keeps every item of both. Functions can be `==` and still hash differently,
   as when they store Sets in different orders. Only the name and the sample can tell those apart.
 - If the ceiling has room for both, a merge of matching filters succeeds, and leaves no layer past
   its limit unless one of them already had such a layer. If neither had, and a tighter ceiling makes
-  a merge leave one, no other layer fits, so the status isn't `:target_missed`.
+  a merge leave one, no doubled layer fits, so the status isn't `:target_missed`.
 - What `save` returns is always restored by its hasher, as exactly the filter that was saved, and is
   refused exactly when a hasher has another name, another sample's hash, or a width outside 1 to 64.
   No filter is made with such a width. A restored filter has the hasher that it was given.
@@ -119,9 +146,14 @@ filter is made of. They suppose that your hash returns, and that memory doesn't 
 ## What's only tested
 - **The error target itself,** which needs a good hash and floats that no proof here follows. Tests
   check that the layers' limits add up to less than the target, and that the planned number of
-  shards leaves the status at `:target_holds`. test/error_target.stet counts real errors at targets
+  shards leaves the status at `:target_holds`. They check the same sum over thousands of small raises
+  of the ceiling. test/error_target.stet counts real errors at targets
   from 0.9 to 10^-9, in full, merged and overfilled filters. Its samples can't see a rate below
   about 10^-6.
+- **The room, and the ceiling that it needs.** tests/room.tests holds the room to the items that
+  filters then take, after merges, overfilling and raises, and with narrow hashes. tests/planning.tests
+  checks that setting the answer of `ceiling_for` gives the room, and that no much lower one would.
+  test/planned_import.stet runs five million rows, and times both questions.
 - **The estimate.** It's within 3% of those counts, beyond sampling error. It can be too high if
   merged filters had many of the same items, since it counts their shared errors twice.
 - **Narrow hashes.** At each width up to 16, tests/widths.tests checks every possible hash, and holds
@@ -131,8 +163,8 @@ filter is made of. They suppose that your hash returns, and that memory doesn't 
   name. On Linux, test/real_memory.stet also holds a process's peak to within 10 MB of it, merges
   included, with up to 280 MB of filters in a few dozen layers. With thousands of small layers, the
   allocator's rounding can add a fifth.
-- **Each layer's limit and number of probes, and the first one's size.** They're compared with the
-  first version's formulas, so that saved filters stay readable. The proofs rely on ranges that the
+- **Each layer's limit and number of probes, and the first one's size.** Whole layers are compared
+  with the first version's formulas, and a smaller one with fixed figures, so that saved filters stay readable. The proofs rely on ranges that the
   code holds these numbers to, and that valid settings stay inside those is only tested.
 - **Merging many filters.** test/many_shards.stet holds merging a thousand to twice the time that
   filling them took. Tests also check that a merge at the ceiling shares the items out among layers.
