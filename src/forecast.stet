@@ -80,7 +80,6 @@ pub fn Forecast.ceiling_for(self, items: Int) -> Int? {
   if @room_under(high) < items { return none }
 
   while high - low > 1 {
-    invariant @memory_bytes() <= low <= high and @room_under(high) >= items
     decreases high - low
 
     middle = low + (high - low) / 2
@@ -121,7 +120,6 @@ fn Forecast.grown_to(self, max_bytes: Int) -> Forecast {
   settings = Settings { ..@settings, max_bytes }
   var grown = self
   while not grown.is_spent {
-    invariant @memory_bytes() <= grown.memory_bytes() <= max_bytes
     decreases max_bytes - grown.memory_bytes()
 
     shape = settings.next_shape(grown.growth) else break

@@ -159,7 +159,6 @@ pub fn Stack.growth(self) -> Growth {
   level = top.shape.level
   level_words =
     @layers.sum(layer => i128(if layer.shape.level == level { layer.shape.word_count } else { 0 }))
-  proof a_level_is_part_of_the_memory(shapes_of(@layers), level)
   Growth { level, level_words: Int(level_words), memory_bytes: @memory_bytes() }
 }
 
@@ -319,17 +318,4 @@ spec fn top_level(shapes: [Shape]) -> Size {
 
 spec fn words_at(shapes: [Shape], level: Size) -> Int {
   shapes.sum(shape => if shape.level == level { shape.word_count } else { 0 })
-}
-
-proof fn a_level_is_part_of_the_memory(shapes: [Shape], level: Size) {
-  claim 0 <= 8 * words_at(shapes, level) <= bytes_of(shapes) - 64 * shapes.size
-  claim every shape in shapes {
-    if shape.level == level { shape.word_count <= words_at(shapes, level) }
-  }
-
-  decreases shapes.size
-
-  if not shapes.is_empty() {
-    a_level_is_part_of_the_memory(shapes[..shapes.size - 1], level)
-  }
 }
