@@ -1,7 +1,9 @@
 # Notes
 
 ## Open questions
-None.
+- Should a new hasher be able to bring another hash function? The ticket doesn't rule it out, but the
+  items already added would be reported as new, against rule 1. So it's refused with `:different_hash`,
+  even by an empty filter, and only the name, the sample and the width can change.
 
 ## Rules that must always hold
 1. An item that I added is never reported as new, even after a merge or past the ceiling.
@@ -23,6 +25,8 @@ None.
     target still holds.
 12. However often I raise the ceiling, and in whatever steps, growing never spends more than one shard's
     part of the target.
+13. Once my filter has taken a new hasher, that hasher restores whatever I save.
+14. If a new hasher is refused, my filter is exactly as it was.
 
 ## Other rules
 - The status turns to `:ceiling_reached` as soon as the last layer that fits is full, even though the
@@ -50,6 +54,11 @@ None.
   4,096 bytes above the lowest that would. It can be lower than the present one.
 - Another sample's hash is refused with the same errors as another name: `:saved_with_other_hash` and
   `:different_hash`. That includes the same function with another sample.
+- A filter can take a new hasher under any status, in a time that doesn't depend on its size. Saves and
+  merges then go by that hasher, and the estimate, the status and the room by its width. Earlier saves
+  still need the old one.
+- A new hasher's function has to be `==` to the filter's, and give the new sample the same hash. So, as
+  in a merge, a second function that happens to hash alike is refused.
 - A version from before samples refuses what's saved now, with `:unknown_format`. One from before
   smaller layers does so only for a filter that has one.
 - A restored filter has the settings that it was saved with, and the ceiling that was last set. If a
