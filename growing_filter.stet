@@ -53,6 +53,18 @@ pub fn Hasher.new(name: Str, take hash: fn(Item) -> u64, sample: Item, width: In
   Hasher { name, hash, sample_hash: hash(sample), width }
 }
 
+pub type HasherError = bad_hash_width | different_hash
+
+HasherError is Shown {
+  fn text(self) -> Text {
+    match self {
+      :bad_hash_width => SettingsError.bad_hash_width.text()
+      :different_hash =>
+        "the hasher has another function than the filter's, or another sample than this"
+    }
+  }
+}
+
 pub type Filter<Item> { hash: fn(Item) -> u64, sample_hash: u64, width: HashWidth, stack: Stack }
 
 pub fn Filter.new(hasher: Hasher<Item>, settings: Settings) -> Filter<Item> fails SettingsError {
@@ -80,6 +92,21 @@ pub fn Filter.merge(edit self, other: Filter<Item>) fails MergeError {
 // fails.
 pub fn Filter.set_ceiling(edit self, max_bytes: Int) fails CeilingError {
   @stack.set_ceiling(max_bytes)
+}
+
+// Takes this hasher's name, sample and width, for everything from now on. The filter is unchanged
+// if the call fails.
+//
+// The function has to be the one that set the bits, or added items would be reported as new. Two
+// can be == and still hash differently, so the filter also tries its own on the hasher's sample.
+// That has to be given again here, since a hasher doesn't keep it.
+pub fn Filter.set_hasher(edit self, hasher: Hasher<Item>, sample: Item) fails HasherError {
+  width = HashWidth.of(hasher.width) else fail :bad_hash_width
+  if hasher.hash != @hash or hasher.sample_hash != @hash(sample) { fail :different_hash }
+
+  @stack.set_hash_name(hasher.name)
+  @sample_hash = hasher.sample_hash
+  @width = width
 }
 
 // Says whether the error target still holds. The filter goes on working either way.

@@ -51,6 +51,8 @@ pub fn Stack.set_ceiling(edit self, max_bytes: Int) fails CeilingError {
   @settings.max_bytes = max_bytes
 }
 
+pub fn Stack.set_hash_name(edit self, hash_name: Str) { @hash_name = hash_name }
+
 pub fn Stack.check(self, key: u64) -> Answer {
   claim (result == :probably_seen) == @records(key)
 

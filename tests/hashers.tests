@@ -58,3 +58,14 @@ test "a merge of hashes that are == but hash differently is refused, and changes
   expect filter.merge(other) fails :different_hash
   expect filter.save() == before
 }
+
+// Otherwise it could restore the filter's next save, and report its items as new.
+test "a new hasher that's == but hashes differently is refused, and changes nothing" {
+  var filter = Filter.new(seeded_by_first([0, 7]), roomy)
+  _ = filter.add(1)
+  before = filter.save()
+  sample = each(-1, -2)
+  other = Hasher("xxh64", seeded_by_first([7, 0]).hash, sample, width: 64)
+  expect filter.set_hasher(other, sample) fails :different_hash
+  expect filter.save() == before and filter.check(1) == :probably_seen
+}
