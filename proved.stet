@@ -68,6 +68,45 @@ pub fn the_ceiling_that_is_needed_can_be_set(edit filter: Filter<Int>, items: In
   if filter.ceiling_for(items) is some(max_bytes) { filter.set_ceiling(max_bytes) }
 }
 
+pub fn a_new_hasher_changes_nothing_else(
+  edit filter: Filter<Int>,
+  hasher: Hasher<Int>,
+  sample: Int,
+  item: Int,
+) {
+  spec before = old filter
+  spec ours = before.hasher()
+  claim succeeds
+    == (1 <= hasher.width <= 64
+      and hasher.hash == ours.hash
+      and hasher.sample_hash == ours.hash(sample))
+  claim if succeeds { hasher == filter.hasher() }
+  claim if fails or hasher == ours { identical(filter, before) }
+
+  claim filter.check(item) == before.check(item) and identical(filter.settings(), before.settings())
+  claim filter.memory_bytes() == before.memory_bytes()
+    and filter.layer_count() == before.layer_count()
+
+  filter.set_hasher(hasher, sample)
+}
+
+// Adding, merging and moving the ceiling keep the hasher, so this goes for later saves too.
+pub fn a_new_hasher_restores_what_is_saved(
+  edit filter: Filter<Int>,
+  hasher: Hasher<Int>,
+  sample: Int,
+) -> Filter<Int>? {
+  claim succeeds
+  claim if succeeds
+      and result is some(restored)
+      and identical(hasher.hash, (old filter).hasher().hash) {
+    identical(restored, filter)
+  }
+
+  filter.set_hasher(hasher, sample) catch _ { return none }
+  Filter.restore(hasher, filter.save())
+}
+
 pub fn added_item_stays_seen(edit filter: Filter<Int>, item: Int, later: [Int]) {
   claim filter.check(item) == :probably_seen
 

@@ -1,6 +1,6 @@
 // Runs any mix of calls on a few filters, beside Sets that remember their items exactly.
-import growing_filter { Filter, Settings }
-import ./helpers { count_seen, empty, hasher }
+import growing_filter { Filter, Hasher, Settings }
+import ./helpers { count_seen, empty, hasher, identity }
 
 type Which = Int where 0 <= it < 3
 type Ceiling = Int where 200 <= it <= 6000
@@ -11,6 +11,7 @@ type Step =
   | merge(Which, Which)
   | save_and_restore(Which)
   | set_ceiling(Which, Ceiling)
+  | save_with_other_hasher(Which, Text, Int)
 
 // `scale` multiplies the ceilings. Only one over 8,000 bytes can have a layer cut to fit it.
 table Trial    | error_target: F64 | scale: Int | most_errors: Int {
@@ -56,6 +57,14 @@ fn run(trial: Trial, first_ceilings: [Ceiling; 3], steps: [Step]) {
         expect filters[into].save() == merged
       }
       :save_and_restore(which) => filters[which] = Filter.restore(hasher(), filters[which].save())
+      :save_with_other_hasher(which, name, sample) => {
+        other = Hasher(name, identity, sample, width: 32)
+        filters[which].set_hasher(other, sample)
+        filters[which] = Filter.restore(other, filters[which].save())
+
+        // It goes back to the usual one, so that it can still be merged.
+        filters[which].set_hasher(hasher(), sample: 0)
+      }
       :set_ceiling(which, ceiling) => {
         max_bytes = ceiling * trial.scale
         if max_bytes >= filters[which].memory_bytes() {
