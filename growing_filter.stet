@@ -178,3 +178,6 @@ pub spec fn Filter.is_within_target(self) -> Bool {
 
 // Whether every layer is full, and there's no other to open under this ceiling.
 pub spec fn Filter.is_full_for_good(self) -> Bool { @stack.is_at_ceiling() }
+
+// Whether it has a smaller layer in place of one that would have been over 1 TiB.
+pub spec fn Filter.has_cut_last_level(self) -> Bool { @stack.has_cut_last_level() }

@@ -129,13 +129,17 @@ pub fn add_answers_as_check_does(edit filter: Filter<Int>, item: Int) -> Bool {
 
 // A filter that gave up early, or never grew, would drop rows that the user had the memory to keep.
 // This is about every filter, whatever it has been through.
+//
+// That includes a restored one that's nothing but 63/64 of its last level. It skips the rest and
+// has no next level, so with such a cut the claim would be false above 1,008 GiB.
 pub fn the_ceiling_is_never_reached_early(filter: Filter<Int>) -> Bool {
+  spec most_bytes = if filter.has_cut_last_level() { 63 << 34 } else { 1 << 40 }
   claim if result {
-    3 * filter.memory_bytes() > filter.settings().max_bytes or filter.memory_bytes() > 63 << 34
+    3 * filter.memory_bytes() > filter.settings().max_bytes or filter.memory_bytes() > most_bytes
   }
 
   spec unused = filter.settings().max_bytes - filter.memory_bytes()
-  claim if result and filter.is_within_target() and filter.memory_bytes() <= 63 << 34 {
+  claim if result and filter.is_within_target() and filter.memory_bytes() <= most_bytes {
     unused <= 4096 or 100 * unused <= filter.settings().max_bytes
   }
 
@@ -208,7 +212,9 @@ pub fn merging_with_room_to_spare(edit filter: Filter<Int>, other: Filter<Int>) 
   spec both = (old filter).memory_bytes() + other.memory_bytes()
   claim if not is_alike { fails } else if both <= settings.max_bytes { succeeds }
 
-  claim if 3 * both <= settings.max_bytes and both <= 63 << 34 {
+  spec is_cut = (old filter).has_cut_last_level() or other.has_cut_last_level()
+  spec most_bytes = if is_cut { 63 << 34 } else { 1 << 40 }
+  claim if 3 * both <= settings.max_bytes and both <= most_bytes {
     filter.status() != :ceiling_reached
   }
 

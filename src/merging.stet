@@ -30,6 +30,9 @@ pub fn Stack.merge(edit self, other: Stack) fails MergeError {
     (old self).size_in_bytes() + other.size_in_bytes() <= old @settings.max_bytes
   claim if not is_alike { fails } else if has_room_for_both { succeeds }
   claim @size_in_bytes() <= (old self).size_in_bytes() + other.size_in_bytes()
+  claim if @has_cut_last_level() {
+    (old self).has_cut_last_level() or other.has_cut_last_level()
+  }
 
   // Only the ceiling can push a layer past its share of the error target.
   claim if has_room_for_both and (old self).keeps_to_shares() and other.keeps_to_shares() {
@@ -58,6 +61,11 @@ pub fn Stack.merge(edit self, other: Stack) fails MergeError {
       <= (old self).size_in_bytes() + bytes_of(shapes_of(other.layers[..done]))
 
     @take_in(layer, proof_only(shapes))
+  }
+
+  prove every layer in @layers {
+    (any ours in old @layers { ours.shape == layer.shape })
+      or any theirs in other.layers { theirs.shape == layer.shape }
   }
 }
 

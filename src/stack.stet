@@ -268,12 +268,24 @@ pub spec fn Stack.can_grow(self) -> Bool {
   @settings.can_grow(level, words_at(shapes, level), bytes_of(shapes))
 }
 
-// Whether all but the ceiling's last bit is used, and over a third of it. Or else the filter is
-// within a 64th of 1 TiB, and may need a layer of over 2 TiB.
+// Whether all but the ceiling's last bit is used, and over a third of it. Or else the filter may
+// need a layer of over 2 TiB. It's then over 1 TiB, or within a 64th of that if its last level was
+// cut.
 pub spec fn Stack.has_used_ceiling(self) -> Bool {
   spare = @settings.max_bytes - @size_in_bytes()
   is_last_bit = spare <= 4096 or 100 * spare <= @settings.max_bytes
-  (is_last_bit and 3 * @size_in_bytes() > @settings.max_bytes) or @size_in_bytes() > 63 << 34
+  (is_last_bit and 3 * @size_in_bytes() > @settings.max_bytes)
+    or @size_in_bytes() > 1 << 40
+    or (@size_in_bytes() > 63 << 34 and @has_cut_last_level())
+}
+
+pub spec fn Stack.has_cut_last_level(self) -> Bool {
+  any layer in @layers { is_cut_from_last_level(layer.shape, @settings) }
+}
+
+// Whether it's a piece of a layer that would have had over 1 TiB of bits, and so can't be doubled.
+spec fn is_cut_from_last_level(shape: Shape, settings: Settings) -> Bool {
+  settings.shape(shape.level) is some(whole) and whole.word_count > max(1 << 37, shape.word_count)
 }
 
 pub spec fn Stack.has_whole_layers(self) -> Bool {
