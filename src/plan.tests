@@ -181,3 +181,116 @@ test "a cut layer has its level's probes, and errors in proportion to its words"
   whole = settings.shape(5) else panic("it isn't too large")
   expect (rate_when_full(shape) / rate_when_full(whole)).is_near(112_956.0 / 128_512.0, 1e-5)
 }
+
+// The proofs stop at 1,008 GiB for a filter whose last level was cut. Filters from there to 1 TiB
+// are too large to make, so these tests grow only their shapes.
+const gib = 1 << 30
+const tib = 1 << 40
+
+fn growth_of(shapes: [Shape]) -> Growth {
+  level = shapes.map(shape => shape.level).max() else panic("a filter has a layer")
+  Growth {
+    level,
+    level_words: shapes.sum(shape => if shape.level == level { shape.word_count } else { 0 }),
+    memory_bytes: shapes.sum(shape => shape.memory_bytes()),
+  }
+}
+
+// The layers of a filter that uses up each of these ceilings in turn.
+fn grown_through(settings: Settings, ceilings: [Int]) -> List<Shape> {
+  var shapes: List<Shape> = [settings.first_shape()]
+  var growth = growth_of(shapes)
+  for max_bytes in ceilings {
+    if max_bytes < growth.memory_bytes { continue }
+    moved = Settings { ..settings, max_bytes }
+    while moved.next_shape(growth) is some(shape) {
+      shapes.push(shape)
+      growth = growth.with_layer(shape)
+    }
+  }
+
+  shapes
+}
+
+// The ceiling is only reported if there's no layer to open, or the largest can't be doubled.
+fn expect_no_ceiling_at_a_third(settings: Settings, shapes: [Shape]) {
+  growth = growth_of(shapes)
+  expect growth.memory_bytes <= tib and shapes.all(shape => 16 * shape.word_count <= 2 * tib)
+  for max_bytes in [3 * growth.memory_bytes, Int.max_value()] {
+    expect Settings { ..settings, max_bytes }.next_shape(growth) is not none
+  }
+}
+
+// Settings whose layer at this level has about so many bytes. Their first has 3 probes.
+fn with_level_of(level: Size, bytes: Int) -> Settings {
+  initial_capacity = max((((bytes / 8) >> level).ceil_div(3) - 4) * 10, 1)
+  Settings { ..usual, max_bytes: Int.max_value(), initial_capacity }
+}
+
+// The nearer a last level is to 1 TiB, the sooner its rest could be skipped.
+test "a filter of up to 1 TiB whose last level was cut can grow, alone or after a merge" {
+  level = each(1, 2, 6, 7, 20, 26)
+  settings = with_level_of(level, tib + each(8 << level, gib))
+  last_ceiling = each(1022 * gib, tib)
+
+  // Stopping just short of each level's end skips its rest, which leaves more for the last level.
+  var ceilings: List<Int> = [settings.first_shape().memory_bytes()]
+  for earlier in 1..level {
+    whole = settings.shape(earlier) else panic("it's under 1 TiB")
+    used = growth_of(grown_through(settings, ceilings)).memory_bytes
+    ceilings.push(used + whole.memory_bytes() - whole.memory_bytes() / 65)
+  }
+
+  shapes = grown_through(settings, ceilings + [last_ceiling])
+  growth = growth_of(shapes)
+  expect growth.memory_bytes > 1008 * gib and settings.shape(growth.level + 1) is none
+  expect_no_ceiling_at_a_third(settings, shapes)
+
+  // A small filter fits beside it, unless their first layers are already too large for that.
+  merged = shapes + grown_through(settings, [tib - growth.memory_bytes])
+  if growth_of(merged).memory_bytes <= tib { expect_no_ceiling_at_a_third(settings, merged) }
+}
+
+type Level = Int where 2 <= it <= 33
+
+// In 65,536ths of the last ceiling.
+fn ceilings_up_to(last: Int, earlier: [u16]) -> List<Int> {
+  earlier.sorted().map(share => (last * Int(share)) >> 16) + [last]
+}
+
+test "so can one with any other first layer and ceilings" (
+  level: Level,
+  excess: u16,
+  shortfall: u32,
+  earlier: List<u16>,
+) {
+  settings = with_level_of(level, tib + (Int(excess) << 24))
+  shapes = grown_through(settings, ceilings_up_to(tib - Int(shortfall), earlier))
+  expect growth_of(shapes).memory_bytes > 1008 * gib
+  expect_no_ceiling_at_a_third(settings, shapes)
+}
+
+test "so can a merge of two that take up to 1 TiB together, whether or not twins are combined" (
+  level: Level,
+  excess: u16,
+  share: u16,
+  earlier: [List<u16>; 2],
+) {
+  settings = with_level_of(level + 1, tib + (Int(excess) << 24))
+  least = settings.first_shape().memory_bytes()
+  our_ceiling = least + (((tib - 2 * least) * Int(share)) >> 16)
+  ours = grown_through(settings, ceilings_up_to(our_ceiling, earlier[0]))
+  theirs = grown_through(settings, ceilings_up_to(tib - our_ceiling, earlier[1]))
+
+  expect growth_of(ours + theirs).memory_bytes > 1008 * gib
+  expect_no_ceiling_at_a_third(settings, ours + theirs)
+  expect_no_ceiling_at_a_third(settings, ours + theirs.filter(shape => not ours.has(shape)))
+}
+
+// A restore doesn't ask for the earlier levels, so this is why the proofs can't go further.
+test "nearly all of a last level, with no other layer, is allowed and can't grow" {
+  settings = with_level_of(1, tib + gib)
+  whole = settings.shape(1) else panic("it's under 2 TiB")
+  alone = cut(whole, 1010 * gib / 8)
+  expect settings.allows(alone) and settings.next_shape(growth_of([alone])) is none
+}
