@@ -39,11 +39,12 @@ demo/main.stet also merges two filters and runs into the ceiling. Build it with
 | `room()` | About how many more items can be reported as new with the target still holding. |
 | `ceiling_for(items)` | The ceiling that has room for so many more, or none if no ceiling would do. |
 | `set_ceiling(max_bytes)` | Moves the ceiling, or fails with a `CeilingError` if that's under the memory in use. |
+| `set_hasher(hasher, sample)` | Takes a hasher with a new name, sample or width, or fails with a `HasherError`. |
 | `estimated_error_rate()` | The chance that a new item would now be mistaken for a seen one. |
 | `memory_bytes()`, `layer_count()` | How far the filter has grown. |
 | `merge(other)` | Adds another filter's items, or fails with a `MergeError`. |
 | `save()`, `Filter.restore(hasher, bytes)` | Write and read it as bytes. Reading may fail with a `RestoreError`. |
-| `settings()`, `hasher()` | What it was made with, and its ceiling as last set. |
+| `settings()`, `hasher()` | Its settings and its hasher, as last set. |
 
 | Setting | Default | Meaning |
 |-|-|-|
@@ -61,10 +62,23 @@ hash such as SipHash. The filter can't see either of these mistakes:
 - **Another hash that agrees on the sample,** which would report your items as new. A filter keeps
   and saves its hasher's name and its sample's hash, and refuses a restore or a merge if either
   differs. That catches a new function, seed or key, but two hashes that agree on the sample can't
-  be told apart. So choose a sample that's like your real items, and always give the same one.
+  be told apart. So choose a sample that's like your real items, and keep to it unless you change it
+  with `set_hasher`.
 
 A filter that was saved before hashers had samples is restored on its name alone. It takes the
 sample's hash from the hasher that restores it, and is protected by that from its next save.
+
+**A new hasher** can be given to a filter at any time, to rename it, retire a sample or put a width
+right. That takes no longer for a large filter than for a small one.
+
+```stet
+seen.set_hasher(Hasher("xxh64", hash_text, sample: "sample", width: 64), sample: "sample")
+```
+Saves, merges and reports then go by the new hasher, and what you saved earlier still needs the old one.
+The function can't change, since your items would be reported as new. So the call fails with
+`:different_hash` unless the hasher's function is `==` to the filter's, and gives the new sample the same
+hash. You pass the sample again for that check, since a hasher keeps only its hash. If two jobs have
+their own copies of one function, restore both of their filters with the same copy.
 
 **The status** is one of:
 - `:target_holds`. You always get this while some layer has room and the errors are within the target.
@@ -113,6 +127,10 @@ filter is made of. They suppose that your hash returns, and that memory doesn't 
 - `set_ceiling` succeeds exactly from the memory in use upward, and changes no answer, other setting
   or reported memory. A refusal changes nothing. What `ceiling_for` returns can always be set, and for
   0 items or fewer it's the memory in use.
+- `set_hasher` succeeds exactly when the width is from 1 to 64, the functions are `==`, and the filter's
+  gives the sample the hasher's hash. The filter then reports that hasher, which restores whatever it
+  saves. No item's answer, setting, layer count or reported memory changes. A refusal changes nothing,
+  and nor does the hasher that it already has.
 - `add` opens a layer exactly when a new item finds them all full, and either the next one fits or
   more than the ceiling's last bit is left, within the 2 TiB limit. The last bit is 1%, or 4,096 bytes
   if that's more. Until there's a smaller layer, the new one is twice the largest if that fits, and
@@ -126,8 +144,10 @@ filter is made of. They suppose that your hash returns, and that memory doesn't 
 - In any other state, it's `:ceiling_reached` exactly when all the layers are full and no other can
   be opened, or when one is past its limit, the errors are over the target and twice the largest
   wouldn't fit. Failing that, it's `:target_holds` exactly when the errors are within the target.
-- Up to 1,008 GiB, no filter reports the ceiling while it takes at most a third of it, or while its
-  errors are within the target and more than the last bit is left.
+- Up to 1 TiB, no filter reports the ceiling while it takes at most a third of it, or while its
+  errors are within the target and more than the last bit is left. Nor does a merge of two that together
+  take at most a third of it, and at most 1 TiB. But these stop at 1,008 GiB if a filter has a smaller
+  layer in place of one of over 1 TiB (see below).
 - Adding never clears `:ceiling_reached` if every layer is full and no other can be opened. Otherwise
   adding could only clear it by lowering the errors. That it never lowers them is only tested, smaller
   layers included. The prover can't show that `ln`, `log1p`, `powi` and `sqrt` never fall. Other formulas would
@@ -154,6 +174,14 @@ filter is made of. They suppose that your hash returns, and that memory doesn't 
   filters then take, after merges, overfilling and raises, and with narrow hashes. tests/planning.tests
   checks that setting the answer of `ceiling_for` gives the room, and that no much lower one would.
   test/planned_import.stet runs five million rows, and times both questions.
+- **From 1,008 GiB to 1 TiB, with a smaller layer in place of one of over 1 TiB,** that a filter taking
+  a third of its ceiling doesn't report it. A restore accepts a file that has nearly all of such a layer
+  and no other, and that filter can't grow. So a proof for every filter would need a change to growth,
+  or to which files restore. src/plan.tests grows filters into that range under many ceilings, alone and
+  merged with room to spare, and checks that each has another layer to open. It works on the layers'
+  shapes, since real ones would be too large, and leaves out filters that a merge once had to squeeze.
+- **A new hasher:** that the filter saves the same bytes as one that was made with it, and that the time
+  doesn't depend on its size (tests/new_hasher.tests and test/corrected_width.stet).
 - **The estimate.** It's within 3% of those counts, beyond sampling error. It can be too high if
   merged filters had many of the same items, since it counts their shared errors twice.
 - **Narrow hashes.** At each width up to 16, tests/widths.tests checks every possible hash, and holds
