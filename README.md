@@ -115,53 +115,66 @@ A filter that has used up its ceiling is near the lower figure. On one core, ben
 million items in 0.06 s and 4 MB, and 30 million in 9 s and 132 MB.
 
 ## What's proved
-These are checked for filters of Int with any hash (proved.stet), and for the layers that every
-filter is made of. They suppose that your hash returns, and that memory doesn't run out.
+These are proved for filters of Int with any hash (proved.stet), and for the layers that every
+filter is made of. They suppose that your hash returns, and that memory doesn't run out. Several of
+them share two gaps:
+- **Keeping your items through a restore or a merge is proved only if both sides really hash alike.**
+  The filter can't be sure of that. A restore goes by the name and one sample. A merge and `set_hasher`
+  also compare the functions, but two can be `==` and still hash differently, as when they store Sets
+  in different orders.
+- **No error rate is proved.** "Within the target" means that two figures which the filter works out
+  both meet it: the estimate, and the sum of the layers' rates, with a margin for chance if the hash is
+  narrow. A layer is "full" when one more item could take it past its limit, and "overfilled" once it's
+  past. Working out those figures and limits is only tested. The counts that the figures start from are
+  proved: how many bits a layer has set, and how many of the possible probes those would let through.
+
+**Adding**
 - No call panics or loops forever, whatever the settings, items or saved bytes, so `add` never
   refuses an item. To carry that into your program, put `claim never panics` on your own function.
-- A new filter has no items, and keeps the hasher and settings that you gave it. An added item is
-  never reported as new, whatever is added or merged later.
+- A new filter has no items, and keeps the hasher and settings that you gave it. None is made with a
+  width outside 1 to 64.
+- An added item is never reported as new, whatever is added or merged later.
 - `add` answers as `check` would have, and adding an item that's reported as seen changes nothing.
+
+**Memory and growth.** The ceiling's "last bit" is 1% of it, or 4,096 bytes if that's more.
 - The memory that a filter reports is 8 bytes for each word of bits and 64 for each layer, and is
   never over its ceiling.
-- `set_ceiling` succeeds exactly from the memory in use upward, and changes no answer, other setting
-  or reported memory. A refusal changes nothing. What `ceiling_for` returns can always be set, and for
-  0 items or fewer it's the memory in use.
-- `set_hasher` succeeds exactly when the width is from 1 to 64, the functions are `==`, and the filter's
-  gives the sample the hasher's hash. The filter then reports that hasher, which restores whatever it
-  saves. No item's answer, setting, layer count or reported memory changes. A refusal changes nothing,
-  and nor does the hasher that it already has.
+- `set_ceiling` succeeds exactly from the memory in use upward, and changes no item's answer, other
+  setting or reported memory. A refusal changes nothing.
+- A ceiling that `ceiling_for` returns can always be set, and for 0 items or fewer it's the memory in
+  use. That your items will then fit, or that no ceiling would do, is only tested, and so is `room()`.
 - `add` opens a layer exactly when a new item finds them all full, and either the next one fits or
-  more than the ceiling's last bit is left, within the 2 TiB limit. The last bit is 1%, or 4,096 bytes
-  if that's more. Until there's a smaller layer, the new one is twice the largest if that fits, and
-  otherwise takes what's left. `add` takes a layer past its limit only when all are full and no other
-  can be opened.
-- The status is `:target_holds` whenever some layer has room and the errors are within the target,
-  whatever the filter has been through. "Within" means that the estimate, and the sum of the rates
-  worked out for the layers, both meet it. For a narrow hash, that sum has a margin for chance.
-  Working out those rates is only tested, but the counts that they start from are proved: how many
-  bits a layer has set, and how many of the possible probes those would let through.
-- In any other state, it's `:ceiling_reached` exactly when all the layers are full and no other can
-  be opened, or when one is past its limit, the errors are over the target and twice the largest
-  wouldn't fit. Failing that, it's `:target_holds` exactly when the errors are within the target.
-- Up to 1 TiB, no filter reports the ceiling while it takes at most a third of it, or while its
+  more than the last bit is left, within the limit of 2 TiB for a layer. It overfills a layer only when
+  all are full and no other can be opened.
+- A new layer is twice the largest if that fits, and otherwise it's a smaller one that takes what's
+  left. Once a filter has a smaller layer, the sizes of its later ones are only tested.
+
+**The status**
+- It's `:target_holds` whenever some layer has room and the errors are within the target, whatever
+  the filter has been through.
+- It's `:ceiling_reached` in exactly two cases. In the first, all the layers are full and no other can
+  be opened. In the second, a layer is overfilled, the errors are over the target, and a layer twice
+  the largest wouldn't fit. Otherwise it's `:target_holds` exactly when the errors are within the target.
+- Adding never clears `:ceiling_reached` in the first case. In the second, it could only do so by
+  lowering the errors, and that it never does is only tested.
+- A filter of up to 1 TiB doesn't report the ceiling while it takes at most a third of it, or while its
   errors are within the target and more than the last bit is left. Nor does a merge of two that together
   take at most a third of it, and at most 1 TiB. But these stop at 1,008 GiB if a filter has a smaller
   layer in place of one of over 1 TiB (see below).
-- Adding never clears `:ceiling_reached` if every layer is full and no other can be opened. Otherwise
-  adding could only clear it by lowering the errors. That it never lowers them is only tested, smaller
-  layers included. The prover can't show that `ln`, `log1p`, `powi` and `sqrt` never fall. Other formulas would
-  change the status at its boundary, and remembering it would mean working out the errors in `add`.
-- A merge is refused if the hash functions aren't `==`, if the names, widths or samples' hashes
-  differ, or if any setting but `max_bytes` does. A refused merge changes nothing, and merging filters
-  with identical hashers keeps every item of both. Functions can be `==` and still hash differently,
-  as when they store Sets in different orders. Only the name and the sample can tell those apart.
-- If the ceiling has room for both, a merge of matching filters succeeds, and leaves no layer past
-  its limit unless one of them already had such a layer. If neither had, and a tighter ceiling makes
-  a merge leave one, no doubled layer fits, so the status isn't `:target_missed`.
-- What `save` returns is always restored by its hasher, as exactly the filter that was saved, and is
+
+**Merging, saving and new hashers**
+- A merge keeps every item of both filters, and a refused one changes nothing. It's refused if the hash
+  functions aren't `==`, if the names, widths or samples' hashes differ, or if any setting but
+  `max_bytes` does. Otherwise it succeeds whenever the ceiling has room for both.
+- If neither filter had an overfilled layer, a merge with room for both leaves none. If a tighter
+  ceiling makes it leave one, the status isn't `:target_missed`: a lost target is put down to the ceiling.
+- What `save` returns is always restored by `hasher()`, as exactly the filter that was saved. It's
   refused exactly when a hasher has another name, another sample's hash, or a width outside 1 to 64.
-  No filter is made with such a width. A restored filter has the hasher that it was given.
+  A restored filter has the hasher that it was given.
+- `set_hasher` succeeds exactly when the width is from 1 to 64, the functions are `==`, and the filter's
+  own function gives the sample the hash that the new hasher recorded. The filter then reports that
+  hasher, which restores whatever it saves. No item's answer, setting, layer count or reported memory
+  changes. A refusal changes nothing, and nor does the hasher that it already has.
 
 ## What's only tested
 - **The error target itself,** which needs a good hash and floats that no proof here follows. Tests
@@ -173,7 +186,12 @@ filter is made of. They suppose that your hash returns, and that memory doesn't 
 - **The room, and the ceiling that it needs.** tests/room.tests holds the room to the items that
   filters then take, after merges, overfilling and raises, and with narrow hashes. tests/planning.tests
   checks that setting the answer of `ceiling_for` gives the room, and that no much lower one would.
-  test/planned_import.stet runs five million rows, and times both questions.
+  test/planned_import.stet runs five million rows, and times both questions. REVIEWS.md has cases that
+  they miss: the room can be 7% to 17% low with a 32-bit hash and an `initial_capacity` of 100 or less,
+  and too high after overfilling at targets of 0.6 or more.
+- **That adding never lowers the errors,** smaller layers included. The prover can't show that `ln`,
+  `log1p`, `powi` and `sqrt` never fall. Other formulas would change the status at its boundary, and
+  remembering the status would mean working out the errors in `add`.
 - **From 1,008 GiB to 1 TiB, with a smaller layer in place of one of over 1 TiB,** that a filter taking
   a third of its ceiling doesn't report it. A restore accepts a file that has nearly all of such a layer
   and no other, and that filter can't grow. So a proof for every filter would need a change to growth,
