@@ -1,9 +1,7 @@
 # Notes
 
 ## Open questions
-- Should a new hasher be able to bring another hash function? The ticket doesn't rule it out, but the
-  items already added would be reported as new, against rule 1. So it's refused with `:different_hash`,
-  even by an empty filter, and only the name, the sample and the width can change.
+None.
 
 ## Rules that must always hold
 1. An item that I added is never reported as new, even after a merge or past the ceiling.
@@ -27,6 +25,8 @@
     part of the target.
 13. Once my filter has taken a new hasher, that hasher restores whatever I save.
 14. If a new hasher is refused, my filter is exactly as it was.
+15. If I'm told that the target holds, a merge never loses it by overfilling a layer for lack of room. A
+    refused merge leaves my filter exactly as it was.
 
 ## Other rules
 - The status turns to `:ceiling_reached` as soon as the last layer that fits is full, even though the
@@ -58,15 +58,16 @@
   merges then go by that hasher, and the estimate, the status and the room by its width. Earlier saves
   still need the old one.
 - A new hasher's function has to be `==` to the filter's, and give the new sample the same hash. So, as
-  in a merge, a second function that happens to hash alike is refused.
+  in a merge, a second function that happens to hash alike is refused, even by an empty filter.
 - A version from before samples refuses what's saved now, with `:unknown_format`. One from before
   smaller layers does so only for a filter that has one.
 - A restored filter has the settings that it was saved with, and the ceiling that was last set. If a
   layer was overfilled before the ceiling was raised, its extra errors count toward the target.
-- A merge with no room to keep layers side by side combines the emptiest of a size. It's refused
-  for its size only if even that wouldn't fit. That takes a filter with a higher ceiling, or smaller
-  layers that the two don't have in common. So filters with equal settings that have only been added
-  to always merge.
+- A merge with no room to keep layers side by side combines the emptiest of a size. Under
+  `:target_holds`, it's refused if that would overfill a layer, or fill an overfilled one further, even
+  where the errors would have stayed within the target.
+- Under another status, a merge is refused for its size only if one layer of each size wouldn't fit.
+  That takes a filter with a higher ceiling, or smaller layers that the two don't have in common.
 - The target needn't survive more merges than `shards` allows, or repeated merges of growing filters.
   They're accepted, and the status reports a miss. Merging the same filter twice changes nothing the
   second time, but if it has grown in between, it may count as another shard.

@@ -99,6 +99,7 @@ if seen.room() < batch.size {
 }
 ```
 Each small raise adds a layer, which slows lookups, so ask for several batches at once if you can.
+The room, and the ceiling that's needed for more items, are for added rows and not merged ones.
 `room()` allows for unopened layers, merges and the hash's width, and is 0 unless the target holds. It
 errs low, by at most 2% plus 1,000 items where the ceiling ends it. Neither question changes the filter
 or reads its bits, and the two together took 0.3 ms when asking about 500 billion items.
@@ -106,9 +107,18 @@ or reads its bits, and the two together took 0.3 ms when asking about 500 billio
 **Merging** needs the same hasher and settings, apart from `max_bytes`. Full layers are kept side by
 side while they fit, so the result can take the memory and the lookup time of both filters. Merge
 each filter once, when it's finished. One that has grown since you last merged it may count as
-another shard, so keeping two filters in step by merging can lose the target. Filters with equal
-settings that have only been added to always merge. Others that have smaller layers may be refused
-unless the ceiling has room for both.
+another shard, so keeping two filters in step by merging can lose the target.
+
+A merge that's short of room may fail with `:ceiling_too_low`, and then changes nothing. While your
+filter says `:target_holds`, it fails if it would overfill a layer, even if the settings are equal. Under
+another status, it overfills layers to make them fit. A ceiling of both filters' memory together always
+does:
+
+```stet
+both = seen.memory_bytes() + other.memory_bytes()
+if seen.settings().max_bytes < both { seen.set_ceiling(both) }
+seen.merge(other)
+```
 
 **Size and speed.** At a target of 0.001, an item takes 3 to 7 bytes once a few layers have filled.
 A filter that has used up its ceiling is near the lower figure. On one core, bench/main.stet added a
@@ -212,10 +222,13 @@ them share two gaps:
 - **Each layer's limit and number of probes, and the first one's size.** Whole layers are compared
   with the first version's formulas, and a smaller one with fixed figures, so that saved filters stay readable. The proofs rely on ranges that the
   code holds these numbers to, and that valid settings stay inside those is only tested.
+- **That a merge overfills no layer while the target holds,** if there's no room for both filters. The
+  merge is tried out first, without copying any bits. src/merging.tests draws filters and ceilings, and
+  checks that this refuses exactly the merges that would overfill a layer, or can't fit at all.
 - **Merging many filters.** test/many_shards.stet holds merging a thousand to twice the time that
   filling them took. Tests also check that a merge at the ceiling shares the items out among layers.
-- That a damaged file is refused, that one from before samples is restored, which merges are accepted
-  without room for both filters, and that merging the same filter again changes nothing.
+- That a damaged file is refused, that one from before samples is restored, and that merging the same
+  filter again changes nothing.
 
 Settings are checked at run time. So are a saved file's checksum, and that its layers have the right
 shapes and counts, and fit under its ceiling.

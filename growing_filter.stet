@@ -80,12 +80,15 @@ pub fn Filter.add(edit self, item: Item) -> Answer { @stack.add(@key_of(item)) }
 
 // Adds all of the other filter's items. It needs the same hasher and settings, apart from
 // max_bytes. This filter keeps its own ceiling, and is unchanged if the call fails.
+//
+// While this filter's target holds, a merge that would overfill a layer for lack of room fails with
+// :ceiling_too_low. A ceiling of both filters' memory together always does.
 pub fn Filter.merge(edit self, other: Filter<Item>) fails MergeError {
   if other.hash != @hash or other.sample_hash != @sample_hash or other.width != @width {
     fail :different_hash
   }
 
-  @stack.merge(other.stack)
+  @stack.merge(other.stack, @width)
 }
 
 // Changes max_bytes to any figure from `memory_bytes()` upward. The filter is unchanged if the call

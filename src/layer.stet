@@ -7,7 +7,7 @@
 // keeps the sum of n^4 over its words, which is its weight. So it knows its error rate from the
 // bits themselves, and needs no count of items, which a merge would make wrong.
 
-part odds
+part draft, odds
 
 import bytes { Bytes }
 import splitmix
@@ -153,38 +153,60 @@ pub fn Layer.merge(edit self, other: Layer) {
   @bits_set = bits_set
 }
 
+// What a merge reads to choose among twins, from a layer or from a draft of one.
+internal trait Bits {
+  shape(self) -> Shape
+    claim result.is_in_range()
+
+  weight(self) -> Int
+    claim 0 <= result <= full_weight * max_word_count
+
+  word(self, index: Size) -> u64
+    require index < @shape().word_count
+}
+
+pub Layer is Bits {
+  fn shape(self) -> Shape { @shape }
+
+  fn weight(self) -> Int { @weight }
+
+  fn word(self, index: Size) -> u64 { @words[index] }
+}
+
 // The weight that `merge` would leave.
-pub fn Layer.merged_weight(self, other: Layer) -> Int {
-  require other.shape == @shape
-  claim result == @weight_with(other) and 0 <= result <= full_weight * max_word_count
+internal fn merged_weight(bits: any Bits, other: Layer) -> Int {
+  require other.shape == bits.shape()
+  claim result == bits.weight_with(other) and 0 <= result <= full_weight * max_word_count
 
   var weight = 0
-  for index, word in other.words { weight += weight_of(@words[index] | word) }
+  for index, word in other.words { weight += weight_of(bits.word(index) | word) }
 
   weight
 }
 
 // About how much weight `merge` would add. Keys are spread evenly, so the first few words are a
 // fair sample.
-pub fn Layer.estimated_added_weight(self, other: Layer) -> F64 {
-  require other.shape == @shape
+internal fn estimated_added_weight(bits: any Bits, other: Layer) -> F64 {
+  require other.shape == bits.shape()
 
   sample = other.words.first_items(sample_word_count)
   var added = 0
   for index, word in sample {
-    added += weight_of(@words[index] | word) - weight_of(@words[index])
+    ours = bits.word(index)
+    added += weight_of(ours | word) - weight_of(ours)
   }
 
-  F64(added) * F64(@words.size) / F64(sample.size)
+  F64(added) * F64(other.words.size) / F64(sample.size)
 }
 
 // Whether it has every bit that the other has. For unrelated layers, the first few words settle it.
-pub fn Layer.includes(self, other: Layer) -> Bool {
-  require other.shape == @shape
-  claim result == @covers(other)
+internal fn includes(bits: any Bits, other: any Bits) -> Bool {
+  require other.shape() == bits.shape()
+  claim result
+    == every index in 0..bits.shape().word_count { has_bits(bits.word(index), other.word(index)) }
 
-  for index, word in other.words {
-    if not has_bits(@words[index], word) { return false }
+  for index in 0..bits.shape().word_count {
+    if not has_bits(bits.word(index), other.word(index)) { return false }
   }
 
   true
@@ -262,15 +284,15 @@ pub spec fn Layer.covers(self, other: Layer) -> Bool {
 }
 
 // The weight of a layer that has the bits of both.
-pub spec fn Layer.weight_with(self, other: Layer) -> Int {
-  joint_weight(@words, other.words, @words.size)
+internal spec fn Bits.weight_with(self, other: Layer) -> Int {
+  joint_weight(self, other.words, @shape().word_count)
 }
 
-spec fn joint_weight(words: [u64], others: [u64], count: Int) -> Int {
+spec fn joint_weight(bits: any Bits, others: [u64], count: Int) -> Int {
   decreases count
 
-  if not (1 <= count <= min(words.size, others.size)) { return 0 }
-  joint_weight(words, others, count - 1) + weight_of(words[count - 1] | others[count - 1])
+  if not (1 <= count <= min(bits.shape().word_count, others.size)) { return 0 }
+  joint_weight(bits, others, count - 1) + weight_of(bits.word(count - 1) | others[count - 1])
 }
 
 spec fn passes(words: [u64], key: u64, number: Int) -> Bool {

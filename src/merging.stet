@@ -2,21 +2,22 @@
 //
 // Combining the bits of two full layers would multiply their errors many times over, while keeping
 // them side by side only adds them up. So twins, which are layers of the same shape, are combined
-// only if the result keeps to its share of the target, or if the ceiling leaves no choice.
+// only if the result keeps to its share of the target, or if the ceiling leaves no choice. A filter
+// whose target holds refuses the merge rather than do that.
 
 part of stack
 
 pub table MergeError | message: Str {
   different_hash     | "the filters' hashers differ in name, function, width or sample's hash"
   different_settings | "the filters differ in error_target, initial_capacity or shards"
-  ceiling_too_low    | "the other filter's layers don't fit under this one's max_bytes"
+  ceiling_too_low    | "max_bytes is too low: a ceiling of both filters' memory together always does"
 }
 
 MergeError is Shown {
   fn text(self) -> Text { @message }
 }
 
-pub fn Stack.merge(edit self, other: Stack) fails MergeError {
+pub fn Stack.merge(edit self, other: Stack, width: HashWidth) fails MergeError {
   claim if succeeds {
     @remembers(old self) and @remembers(other)
   } else {
@@ -53,6 +54,11 @@ pub fn Stack.merge(edit self, other: Stack) fails MergeError {
   proof distinct_shapes_take_least(shapes, shapes_of(@layers) + shapes_of(other.layers))
   if shapes.sum(shape => i128(shape.memory_bytes())) > @settings.max_bytes { fail :ceiling_too_low }
 
+  // No raise takes back the errors of an overfilled layer.
+  if other.memory_bytes() > @spare_bytes() and @status(width) == :target_holds {
+    if @would_overfill(other) { fail :ceiling_too_low }
+  }
+
   for done, layer in other.layers {
     // No new shape appears, so combining twins can always make room for the next layer.
     invariant @has_shapes_in(shapes)
@@ -67,6 +73,36 @@ pub fn Stack.merge(edit self, other: Stack) fails MergeError {
     (any ours in old @layers { ours.shape == layer.shape })
       or any theirs in other.layers { theirs.shape == layer.shape }
   }
+}
+
+// Makes `take_in`'s choices on drafts, since real layers can't be parted once they're combined. The
+// two have to be kept in step.
+fn Stack.would_overfill(self, other: Stack) -> Bool {
+  var drafts = @layers.map(layer => Draft(layer)), spare_bytes = i128(@spare_bytes())
+  for layer in other.layers {
+    needed = layer.shape.memory_bytes()
+    if best_twin(drafts, layer) is some(twin) and (twin.is_harmless or needed > spare_bytes) {
+      if not twin.is_harmless { return true }
+      drafts[twin.index].merge(Draft(layer))
+      continue
+    }
+
+    while needed > spare_bytes {
+      decreases drafts.size
+
+      (kept, removed) = twins_to_combine(drafts) else return true  // There's no room to be made.
+      draft = drafts.remove(removed)
+      heavier = max(drafts[kept].weight(), draft.weight())
+      drafts[kept].merge(draft)
+      if not is_harmless_weight(draft.shape(), drafts[kept].weight(), heavier) { return true }
+      spare_bytes += draft.shape().memory_bytes()
+    }
+
+    drafts.push(Draft(layer))
+    spare_bytes -= needed
+  }
+
+  false
 }
 
 fn distinct_shapes(ours: [Layer], theirs: [Layer]) -> List<Shape> {
@@ -125,7 +161,6 @@ fn Stack.take_in(edit self, layer: Layer, shapes: ProofOnly<List<Shape>>) {
   push_exactly(edit @layers, layer)
 }
 
-// The largest twins free the most memory, and the emptiest two of those cost the fewest errors.
 fn Stack.combine_largest_twins(edit self) {
   proved require not are_distinct(shapes_of(@layers))
   claim @layers.size < old @layers.size
@@ -136,17 +171,22 @@ fn Stack.combine_largest_twins(edit self) {
     @size_in_bytes() + bytes_of([layer.shape]) == (old self).size_in_bytes()
   }
 
-  (first, second) = largest_twins(@layers) else never
-  (kept, removed) = emptiest_twins(@layers, first, second)
+  (kept, removed) = twins_to_combine(@layers) else never
   layer = @layers.remove(removed)
   @layers[kept].merge(layer)
   @layers.shrink_to_fit()
 }
 
-fn largest_twins(layers: [Layer]) -> (Size, Size)? {
+// The largest twins free the most memory, and the emptiest two of those cost the fewest errors.
+fn twins_to_combine(layers: [any Bits]) -> (Size, Size)? {
+  (first, second) = try largest_twins(layers)
+  emptiest_twins(layers, first, second)
+}
+
+fn largest_twins(layers: [any Bits]) -> (Size, Size)? {
   claim (result is none) == are_distinct(shapes_of(layers))
   claim if result is some((first, second)) {
-    first < second < layers.size and layers[first].shape == layers[second].shape
+    first < second < layers.size and layers[first].shape() == layers[second].shape()
   }
 
   var found: (Size, Size)? = none, found_words = 0
@@ -155,10 +195,10 @@ fn largest_twins(layers: [Layer]) -> (Size, Size)? {
       found_words == 0 and are_distinct(shapes_of(layers[..second]))
     }
 
-    first = layers[..second].find_where(other => other.shape == layer.shape) else continue
-    if layer.shape.word_count > found_words {
+    first = layers[..second].find_where(other => other.shape() == layer.shape()) else continue
+    if layer.shape().word_count > found_words {
       found = (first, second)
-      found_words = layer.shape.word_count
+      found_words = layer.shape().word_count
     }
   }
 
@@ -166,17 +206,17 @@ fn largest_twins(layers: [Layer]) -> (Size, Size)? {
 }
 
 // Given a pair of twins, returns the two emptiest layers of their shape.
-fn emptiest_twins(layers: [Layer], first: Size, second: Size) -> (Size, Size) {
-  proved require first < second < layers.size and layers[first].shape == layers[second].shape
-  claim result.0 < result.1 < layers.size and layers[result.0].shape == layers[result.1].shape
+fn emptiest_twins(layers: [any Bits], first: Size, second: Size) -> (Size, Size) {
+  proved require first < second < layers.size and layers[first].shape() == layers[second].shape()
+  claim result.0 < result.1 < layers.size and layers[result.0].shape() == layers[result.1].shape()
 
   var emptier = first, fuller = second
   for index, layer in layers {
-    invariant layers[emptier].shape == layers[fuller].shape == layers[first].shape
+    invariant layers[emptier].shape() == layers[fuller].shape() == layers[first].shape()
 
-    if layer.shape != layers[first].shape or index == emptier or index == fuller { continue }
-    if layers[emptier].weight > layers[fuller].weight { swap(edit emptier, edit fuller) }
-    if layer.weight < layers[fuller].weight { fuller = index }
+    if layer.shape() != layers[first].shape() or index == emptier or index == fuller { continue }
+    if layers[emptier].weight() > layers[fuller].weight() { swap(edit emptier, edit fuller) }
+    if layer.weight() < layers[fuller].weight() { fuller = index }
   }
 
   (min(emptier, fuller), max(emptier, fuller))
@@ -187,7 +227,7 @@ data Twin { index: Size, is_harmless: Bool, cost: Int }
 // Prefers the harmless twin that would change least, so that merging the same filter again changes
 // nothing. Failing that, it takes the one that would be left the emptiest, since errors grow far
 // faster than weight.
-fn best_twin(layers: [Layer], incoming: Layer) -> Twin? {
+fn best_twin(layers: [any Bits], incoming: Layer) -> Twin? {
   claim (result is not none) == shapes_of(layers).has(incoming.shape)
   claim if result is some(twin) { is_sound(twin, layers, incoming) }
 
@@ -196,38 +236,44 @@ fn best_twin(layers: [Layer], incoming: Layer) -> Twin? {
   for done, index in indexes {
     invariant twins.size == done and every twin in twins { is_sound(twin, layers, incoming) }
 
-    // If one has all of the other's bits, combining them adds no errors, however full it is.
     layer = layers[index]
-    weight = layer.merged_weight(incoming)
-    is_harmless =
-      weight <= layer.shape.weight_limit() or weight == max(layer.weight, incoming.weight)
-    cost = if is_harmless { weight - layer.weight } else { weight }
+    weight = merged_weight(layer, incoming)
+    is_harmless = is_harmless_weight(layer.shape(), weight, max(layer.weight(), incoming.weight))
+    cost = if is_harmless { weight - layer.weight() } else { weight }
     twins.push(Twin { index, is_harmless, cost })
   }
 
   twins.min_by(twin => (not twin.is_harmless, twin.cost))
 }
 
+// Whether two twins can be combined into a layer of this weight. If the heavier has all of the
+// other's bits, that adds no errors, however full it is.
+fn is_harmless_weight(shape: Shape, weight: Int, heavier: Int) -> Bool {
+  require shape.is_in_range()
+
+  weight <= shape.weight_limit() or weight == heavier
+}
+
 data Guess { index: Size, looks_harmless: Bool, added_weight: F64, weight: Int }
 
 // There may be a twin from every shard, so this reads a little of each, and picks one or two that
 // are worth reading in full.
-fn shortlist(layers: [Layer], incoming: Layer) -> List<Size> {
+fn shortlist(layers: [any Bits], incoming: Layer) -> List<Size> {
   claim result.size <= 2 and result.is_empty() == not shapes_of(layers).has(incoming.shape)
-  claim every index in result { layers.get(index)?.shape == incoming.shape }
+  claim every index in result { layers.get(index)?.shape() == incoming.shape }
 
   var guesses = List<Guess>()
   for index, layer in layers {
     invariant guesses.is_empty() == not shapes_of(layers[..index]).has(incoming.shape)
-    invariant every guess in guesses { layers.get(guess.index)?.shape == incoming.shape }
+    invariant every guess in guesses { layers.get(guess.index)?.shape() == incoming.shape }
 
-    if layer.shape != incoming.shape { continue }
-    if layer.includes(incoming) { return [index] }
+    if layer.shape() != incoming.shape { continue }
+    if includes(layer, incoming) { return [index] }
 
-    added_weight = layer.estimated_added_weight(incoming)
-    room = F64(layer.shape.weight_limit() - layer.weight)
-    looks_harmless = added_weight <= room or incoming.includes(layer)
-    guesses.push(Guess { index, looks_harmless, added_weight, weight: layer.weight })
+    added_weight = estimated_added_weight(layer, incoming)
+    room = F64(layer.shape().weight_limit() - layer.weight())
+    looks_harmless = added_weight <= room or includes(incoming, layer)
+    guesses.push(Guess { index, looks_harmless, added_weight, weight: layer.weight() })
   }
 
   likeliest = guesses.min_by(guess => (not guess.looks_harmless, guess.added_weight)) else return []
@@ -248,11 +294,12 @@ spec fn Stack.remembers_layer(self, layer: Layer) -> Bool {
 }
 
 // Whether it's a twin, and is only called harmless if it would leave no new layer past its share.
-spec fn is_sound(twin: Twin, layers: [Layer], incoming: Layer) -> Bool {
+spec fn is_sound(twin: Twin, layers: [any Bits], incoming: Layer) -> Bool {
   layer = layers.get(twin.index) else return false
-  if layer.shape != incoming.shape { return false }
-  if not (twin.is_harmless and layer.keeps_to_share() and incoming.keeps_to_share()) { return true }
-  layer.weight_with(incoming) <= layer.shape.word_count * layer.shape.mean_weight_limit
+  if layer.shape() != incoming.shape { return false }
+  limit = incoming.shape.word_count * incoming.shape.mean_weight_limit
+  if not (twin.is_harmless and layer.weight() <= limit and incoming.weight <= limit) { return true }
+  layer.weight_with(incoming) <= limit
 }
 
 // Whether these bytes would leave no room for a twin of one of its layers.
@@ -266,7 +313,7 @@ spec fn Stack.has_shapes_in(self, shapes: [Shape]) -> Bool {
   every layer in @layers { shapes.has(layer.shape) }
 }
 
-spec fn shapes_of(layers: [Layer]) -> [Shape] { layers.map(layer => layer.shape) }
+spec fn shapes_of(layers: [any Bits]) -> [Shape] { layers.map(layer => layer.shape()) }
 
 spec fn bytes_of(shapes: [Shape]) -> Int { shapes.sum(shape => 8 * shape.word_count + 64) }
 

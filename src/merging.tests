@@ -21,7 +21,7 @@ fn random_shard(settings: Settings, edit rng: random.Rng) -> Stack {
 fn random_stack(settings: Settings, edit rng: random.Rng) -> Stack {
   var stack = random_shard(settings, edit rng)
   stack.set_ceiling(settings.max_bytes)
-  for _ in 0..rng.below(4) { stack.merge(random_shard(settings, edit rng)) }
+  for _ in 0..rng.below(4) { stack.merge(random_shard(settings, edit rng), 64) }
   stack
 }
 
@@ -41,10 +41,10 @@ fn random_pair(edit rng: random.Rng) -> (Stack, Stack) {
   (ours, theirs)
 }
 
-// Whether it has a layer that's past its share, and that neither filter had before the merge.
-fn Stack.was_overfilled(self, ours: Stack, theirs: Stack) -> Bool {
+// Whether it has a layer that's past its share, and isn't just one of those that were merged.
+fn Stack.was_overfilled(self, sources: [Layer]) -> Bool {
   @layers.any(layer => {
-    layer.is_overfull() and not ours.layers.has(layer) and not theirs.layers.has(layer)
+    layer.is_overfull() and @layers.count(it => it == layer) > sources.count(it => it == layer)
   })
 }
 
@@ -55,7 +55,71 @@ test "while the target holds, a merge overfills no layer, or else changes nothin
     if ours.status(64) != :target_holds { continue }
 
     var merged = copy ours
-    merged.merge(theirs) catch :ceiling_too_low { expect merged == ours }
-    expect not merged.was_overfilled(ours, theirs)
+    merged.merge(theirs, 64) catch :ceiling_too_low { expect merged == ours }
+    expect not merged.was_overfilled(ours.layers + theirs.layers)
   }
+}
+
+// Merges real layers in a copy, and returns none if the merge should be refused.
+fn expected_merge(ours: Stack, theirs: Stack) -> Stack? {
+  shapes = distinct_shapes(ours.layers, theirs.layers)
+  if shapes.sum(shape => shape.memory_bytes()) > ours.settings.max_bytes { return none }
+
+  holds = ours.status(64) == :target_holds
+  var stack = copy ours
+  for layer in theirs.layers {
+    // Room is made a step at a time, since a saturated twin can hide what the last step overfilled.
+    has_twin = stack.layers.any(it => it.shape == layer.shape)
+    while not has_twin and layer.shape.memory_bytes() > stack.spare_bytes() {
+      before = copy stack.layers
+      stack.combine_largest_twins()
+      if holds and stack.was_overfilled(before) { return none }
+    }
+
+    sources = stack.layers + [layer]
+    stack.take_in(layer, proof_only(shapes))
+    if holds and stack.was_overfilled(sources) { return none }
+  }
+
+  stack
+}
+
+fn try_merge(ours: Stack, theirs: Stack) -> Stack? {
+  var merged = copy ours
+  merged.merge(theirs, 64) catch :ceiling_too_low { return none }
+  merged
+}
+
+test "no other merge is refused, if a layer of each shape fits" (seed: u64) {
+  var rng = random.new(seed)
+  for _ in 0..10 {
+    (ours, theirs) = random_pair(edit rng)
+    expect try_merge(ours, theirs) == expected_merge(ours, theirs)
+  }
+}
+
+// Raises the ceiling whenever it's reached, and adds just so many items after the last raise.
+fn raised(raises: [Int], first_key: u64, last_count: Int) -> Stack {
+  var stack = Stack("test", Settings { error_target: 0.001, max_bytes: 1 << 30 }), next = first_key
+  stack.set_ceiling(stack.memory_bytes())
+  for raise in raises {
+    while stack.status(64) == :target_holds {
+      _ = stack.add(splitmix.mix(next))
+      next += 1
+    }
+
+    stack.set_ceiling(stack.memory_bytes() + raise)
+  }
+
+  for count in 0..last_count { _ = stack.add(splitmix.mix(next + u64(count))) }
+  stack
+}
+
+// The drawn filters seldom have twins that could have been one layer.
+test "twins are combined to make room, if that overfills nothing" {
+  last_count = each(2, 500)
+  ours = raised([5000, 5000], 0, last_count)
+  theirs = raised([4500], 0, 2)
+  merged = try_merge(ours, theirs)
+  expect merged == expected_merge(ours, theirs) and (merged is not none) == (last_count == 2)
 }

@@ -4,7 +4,10 @@ part merging
 
 import bytes { Bytes }
 import ./errors { LayerErrors, Tally }
-import ./layer { Layer, Shape, max_word_count, overhead_bytes }
+import ./layer {
+  Bits, Draft, Layer, Shape, estimated_added_weight, includes, max_word_count, merged_weight,
+  overhead_bytes,
+}
 import ./plan { Growth, HashWidth, Settings, SettingsError }
 
 pub type Answer = definitely_new | probably_seen

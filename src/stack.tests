@@ -38,7 +38,7 @@ test "adding never lowers the errors or clears the ceiling, whatever was merged"
   for shard, count in counts {
     var other = with_ceiling(target, 2000)
     for n in 0..count { _ = other.add(key_of(-1 - shard * 1000 - n)) }
-    stack.merge(other)
+    stack.merge(other, width: 1)  // Any item loses the target at this width, so twins may overfill.
   }
 
   expect_errors_only_rise(edit stack, width, 0)
@@ -55,7 +55,7 @@ test "adding doesn't clear a ceiling that was reached with an overfilled layer a
   }
 
   var stack = with_ceiling(target, 2 * small.memory_bytes() + 1000)
-  stack.merge(small)
+  stack.merge(small, width)
   while stack.layers.size == small.layers.size {
     _ = stack.add(key_of(n))
     n += 1

@@ -11,15 +11,10 @@ const shard_sizes = [17_000, 24_000, 30_000]
 
 fn row_hash(row: Int) -> u64 { u64.wrap(row) }
 
-fn empty(max_bytes: Int = settings.max_bytes) -> Filter<Int> {
-  Filter.new(Hasher("row number", row_hash, sample: 1, width: 64), Settings {
-    ..settings,
-    max_bytes,
-  })
-}
+fn stated(width: Int) -> Hasher<Int> { Hasher("row number", row_hash, sample: 1, width) }
 
 fn merged(filters: [Filter<Int>], max_bytes: Int = settings.max_bytes) -> Filter<Int> {
-  var all = empty(max_bytes)
+  var all = Filter.new(filters[0].hasher(), Settings { ..settings, max_bytes })
   for filter in filters { all.merge(filter) }
   all
 }
@@ -41,20 +36,27 @@ fn is_quick<E>(name: Str, filling: Duration, size: Int, work: fn() -> Filter<Int
 
 fn are_all_quick(size: Int) -> Bool {
   start = Clock.monotonic()
-  var filters = List.filled(shards, empty())
+  var filters = List.filled(shards, Filter.new(stated(64), settings))
   for row in 0..shards * size { _ = filters[row / size].add(row) }
   filling = Clock.monotonic() - start
   Console.print("adding {size} items to each shard: {filling.ms()} ms")
 
   halves = [merged(filters[..shards / 2]), merged(filters[shards / 2..])]
   all = merged(halves)
-  [
+  were_quick = [
     is_quick("one at a time", filling, size, () => merged(filters)),
-    is_quick("past the ceiling", filling, size, () => merged(filters, all.memory_bytes() / 2)),
     is_quick("two halves", filling, size, () => merged(halves)),
     is_quick("the whole, twice", filling, size, () => merged([all, all])),
+    is_quick("half again, with no room", filling, size, () => {
+      merged([all, halves[1]], all.memory_bytes())
+    }),
     is_quick("saved and restored", filling, size, () => Filter.restore(all.hasher(), all.save())),
   ].all(was_quick => was_quick)
+
+  // Only a filter that has lost its target overfills layers, and at this width any item loses it.
+  for edit filter in filters { filter.set_hasher(stated(1), sample: 1) }
+  is_quick("past the ceiling", filling, size, () => merged(filters, all.memory_bytes() / 2))
+    and were_quick
 }
 
 fn main() {

@@ -14,8 +14,10 @@ const slack_bytes = 10_000_000
 
 fn row_hash(row: Int) -> u64 { u64.wrap(row) }
 
+fn stated(width: Int) -> Hasher<Int> { Hasher("row number", row_hash, sample: 1, width) }
+
 fn filled(from: Int, to: Int) -> Filter<Int> {
-  var filter = Filter.new(Hasher("row number", row_hash, sample: 1, width: 64), settings)
+  var filter = Filter.new(stated(64), settings)
   for row in from..to { _ = filter.add(row) }
   filter
 }
@@ -51,8 +53,15 @@ fn main() {
   expect_peak("merging", start, both, both)
 
   // This one's last layer only fits once twins have been combined, which has to be done first.
-  larger = filled(9_000_000, 18_000_000)
+  var larger = filled(9_000_000, 18_000_000)
   others = other.memory_bytes() + larger.memory_bytes()
+  filter.merge(larger) catch :ceiling_too_low {}
+  if filter.status() != :target_holds { panic("the merge should have been refused") }
+  expect_peak("refusing", start, filter.memory_bytes() + others, filter.memory_bytes() + others)
+
+  // At this width the target is already lost, so the merge goes ahead.
+  filter.set_hasher(stated(1), sample: 1)
+  larger.set_hasher(stated(1), sample: 1)
   filter.merge(larger)
   if filter.status() != :ceiling_reached { panic("no twins had to be combined") }
   for row in 18_000_000..20_000_000 { _ = filter.add(row) }

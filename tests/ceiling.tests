@@ -1,6 +1,6 @@
 // What the status says of a filter that has an overfilled layer, and no room to open another.
 import growing_filter { Filter, Settings }
-import ./helpers { add_rows, of_members, usual }
+import ./helpers { add_rows, of_members, squeeze_in, usual }
 
 fn under(max_bytes: Int, shards: Int = usual.shards) -> Filter<Int> {
   of_members(Settings { ..usual, max_bytes, shards })
@@ -34,7 +34,7 @@ test "twelve shards in the room for four reach the ceiling" {
   for shard in 0..12 {
     var other = under(170_000, shards: 12)
     add_rows(edit other, shard * 10_000, (shard + 1) * 10_000)
-    filter.merge(other)
+    squeeze_in(edit filter, other, sample: -1)
   }
 
   expect filter.status() == :ceiling_reached
@@ -45,7 +45,7 @@ test "a merge that had to overfill a layer keeps the target while another has ro
   var filter = under(100_000), other = under(100_000)
   add_rows(edit filter, 0, 12_000)
   add_rows(edit other, 12_000, 14_000)
-  filter.merge(other)
+  squeeze_in(edit filter, other, sample: -1)
   expect filter.layer_count() == 2 and filter.status() == :target_holds
 
   // The first layer is now well past its share, which is a sixteenth of the target.

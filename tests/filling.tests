@@ -1,7 +1,7 @@
 // Growing into what's left of the ceiling, once a doubled layer won't fit.
 import growing_filter { Filter, Settings }
 import ./helpers {
-  add_rows, count_seen, empty, filled, measured_error_rate, of_members, roomy, usual,
+  add_rows, count_seen, empty, filled, measured_error_rate, of_members, roomy, squeeze_in, usual,
 }
 
 // The version before cut layers saved this, with 8,500 rows in 23,488 of its 45,000 bytes.
@@ -70,20 +70,24 @@ test "after a cut layer, a large raise finishes its level and goes back to doubl
   expect filter.memory_bytes() == whole.memory_bytes() + 64
 }
 
-test "filters with equal settings and cut layers merge, within the target if both fit" {
+test "equal settings and cut layers can be squeezed together, within the target if both fit" {
   var filter = of_members(tight, 0, 640_000)
   other = of_members(tight, 640_000, 1_280_000)
   (max_bytes, status) = each((1_900_000, "ceiling_reached"), (4_000_000, "target_holds"))
   filter.set_ceiling(max_bytes)
-  filter.merge(other)
+  squeeze_in(edit filter, other, sample: -1)
   expect count_seen(filter, 0, 1_280_000) == 1_280_000 and filter.status().name == status
 }
 
-test "equal settings merge however far each filter has grown" (extra: u16, ours: u16, theirs: u16) {
+test "once the target is lost, equal settings merge however far each filter has grown" (
+  extra: u16,
+  ours: u16,
+  theirs: u16,
+) {
   settings = Settings { ..roomy, max_bytes: 1000 + Int(extra) / 2 }
   (middle, end) = (Int(ours) / 4, Int(ours) / 4 + Int(theirs) / 4)
   var filter = filled(settings, 0, middle)
-  filter.merge(filled(settings, middle, end))
+  squeeze_in(edit filter, filled(settings, middle, end))
   expect count_seen(filter, 0, end) == end
 }
 

@@ -35,6 +35,16 @@ pub fn of_members(settings: Settings, from: Int = 0, to: Int = 0) -> Filter<Int>
   filter
 }
 
+// Merges as a filter does once its target is lost, which may overfill a layer. With a hash that's
+// said to be one bit wide, the first item loses it.
+pub fn squeeze_in(edit filter: Filter<Int>, other: Filter<Int>, sample: Int = 0) {
+  stated = filter.hasher()
+  narrow = Hasher(stated.name, stated.hash, sample, width: 1)
+  filter.set_hasher(narrow, sample)
+  filter.merge(Filter.restore(narrow, other.save()))
+  filter.set_hasher(stated, sample)
+}
+
 pub fn count_seen(filter: Filter<Int>, from: Int, to: Int) -> Int {
   var count = 0
   for n in from..to { count += Int(filter.check(n) == :probably_seen) }

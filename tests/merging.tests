@@ -1,5 +1,7 @@
 import growing_filter { Filter, Hasher, Settings }
-import ./helpers { count_seen, cramped, empty, filled, identity, measured_error_rate, roomy }
+import ./helpers {
+  count_seen, cramped, empty, filled, identity, measured_error_rate, roomy, squeeze_in,
+}
 
 test "as many filters as there are shards meet the target once merged, and as they grow on" {
   shards = each(2, 5)
@@ -74,7 +76,7 @@ test "a merge at the ceiling keeps every item, and reports that the target is lo
   (ours, theirs) = each((400, 900), (900, 400), (900, 900))
   settings = Settings { ..roomy, max_bytes: 2600 }  // Three layers fit, but no twin of any.
   var filter = filled(settings, 0, ours)
-  filter.merge(filled(settings, ours, ours + theirs))
+  squeeze_in(edit filter, filled(settings, ours, ours + theirs))
   expect count_seen(filter, 0, ours + theirs) == ours + theirs
   expect filter.memory_bytes() <= settings.max_bytes and filter.status() == :ceiling_reached
 }

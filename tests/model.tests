@@ -46,7 +46,8 @@ fn run(trial: Trial, first_ceilings: [Ceiling; 3], steps: [Step]) {
       :merge(into, from) => {
         other = copy filters[from]
         filters[into].merge(other) catch :ceiling_too_low {
-          beside = if trial == :cut_layers { filters[into].memory_bytes() } else { 0 }
+          needs_both = trial == :cut_layers or filters[into].status() == :target_holds
+          beside = if needs_both { filters[into].memory_bytes() } else { 0 }
           expect beside + other.memory_bytes() > ceilings[into]
           continue
         }

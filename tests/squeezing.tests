@@ -1,6 +1,6 @@
-// Merges that have no room to keep every layer, and how many errors they cost.
+// Merges that have no room to keep every layer and aren't refused, and how many errors they cost.
 import growing_filter { Filter, Settings }
-import ./helpers { empty, filled, measured_error_rate, roomy }
+import ./helpers { empty, filled, measured_error_rate, roomy, squeeze_in }
 
 const strict = Settings { ..roomy, error_target: 1e-9, initial_capacity: 500 }
 
@@ -13,7 +13,7 @@ fn with_room_for(layer_count: Int) -> Filter<Int> {
 
 fn merge_shards(edit filter: Filter<Int>, count: Int) {
   for shard in 0..count {
-    filter.merge(filled(strict, shard * shard_size, (shard + 1) * shard_size))
+    squeeze_in(edit filter, filled(strict, shard * shard_size, (shard + 1) * shard_size))
   }
 }
 
@@ -26,7 +26,7 @@ test "twelve shards in the room for four aren't piled into one layer" {
 test "making room for a larger filter doesn't pile the others into one layer" {
   var filter = with_room_for(14)
   merge_shards(edit filter, 14)
-  filter.merge(filled(strict, 100_000, 100_000 + 6 * shard_size))
+  squeeze_in(edit filter, filled(strict, 100_000, 100_000 + 6 * shard_size))
   expect filter.status() == :ceiling_reached and measured_error_rate(filter) < 0.05
 }
 
@@ -51,7 +51,7 @@ test "making room for larger layers costs no more errors than combining in round
   larger = filled(strict, 100_000, 100_000 + each(2, 6) * shard_size)
   var filter = with_room_for(room)
   merge_shards(edit filter, room)
-  filter.merge(larger)
+  squeeze_in(edit filter, larger)
 
   // The larger filter's first layer is one more shard, and its others are kept as they are.
   small_layers = filter.layer_count() - (larger.layer_count() - 1)
