@@ -35,6 +35,8 @@ None.
   So the status can give up the target while the estimate is still just under it.
 - With under 64 bits, the status also allows four standard deviations for chance. So it can give up the
   target early: by about 0.1% of it at 32 bits and 0.001, and after one item with only a few bits.
+- At 64 bits, it allows only for miscounting the items. That's 0.1% of the target at 1e-15, 3% at 1e-18,
+  and next to nothing at ordinary targets.
 - A width outside 1 to 64 is refused with `:bad_hash_width`, before anything else is looked at. A merge
   of unequal widths is refused with `:different_hash`.
 - The ceiling doesn't count the settings, the hasher, the bytes that `save` returns, a merge's short

@@ -133,8 +133,8 @@ them share two gaps:
   also compare the functions, but two can be `==` and still hash differently, as when they store Sets
   in different orders.
 - **No error rate is proved.** "Within the target" means that two figures which the filter works out
-  both meet it: the estimate, and the sum of the layers' rates, with a margin for chance if the hash is
-  narrow. A layer is "full" when one more item could take it past its limit, and "overfilled" once it's
+  both meet it: the estimate, and the sum of the layers' rates, with a margin for chance in the count
+  of equal hashes. A layer is "full" when one more item could take it past its limit, and "overfilled" once it's
   past. Working out those figures and limits is only tested. The counts that the figures start from are
   proved: how many bits a layer has set, and how many of the possible probes those would let through.
 
@@ -211,7 +211,8 @@ them share two gaps:
 - **A new hasher:** that the filter saves the same bytes as one that was made with it, and that the time
   doesn't depend on its size (tests/new_hasher.tests and test/corrected_width.stet).
 - **The estimate.** It's within 3% of those counts, beyond sampling error. It can be too high if
-  merged filters had many of the same items, since it counts their shared errors twice.
+  merged filters had many of the same items, since it counts their shared errors twice. At targets too
+  strict to sample, tests/strict.tests holds it to within 3% of the exact rate, from the first item on.
 - **Narrow hashes.** At each width up to 16, tests/widths.tests checks every possible hash, and holds
   the status to the exact error rate. test/narrow_hash.stet runs ten million items at 32 bits. Tests
   also check that the width changes neither the bits, the growth nor which targets are accepted.

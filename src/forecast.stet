@@ -7,9 +7,12 @@ import ./load { load_at, pass_rate_at }
 import ./plan { Growth, HashWidth, Settings }
 import ./stack { Stack }
 
-// A forecast of n items is lowered by so many times the square root of n, for chance. The count at
-// which a layer fills has a standard deviation of about half of one, or less.
+// A forecast is lowered by so many standard deviations, for chance. That's taken to be the square
+// root of the items over the probes that each makes, which is about twice what a full layer shows.
 const allowed_deviations = 4.0
+
+// A small count has a long tail, so it's lowered by a few items too.
+const allowed_items = 4.0
 
 // It's also lowered by this share. The formulas take the layers to be independent, which makes them
 // up to half of it too hopeful at loose targets.
@@ -25,6 +28,7 @@ pub type Forecast {
   growth: Growth,
   errors: Tally,
   items: F64,
+  item_variance: F64 = 0.0,
   // Whether the errors reached the target first, in which case `items` stops there.
   is_spent: Bool,
 }
@@ -62,8 +66,9 @@ pub fn Forecast.new(stack: Stack, width: HashWidth) -> Forecast {
 pub fn Forecast.room_under(self, max_bytes: Int) -> Int {
   require max_bytes >= @memory_bytes()
 
-  items = @grown_to(max_bytes).items
-  (items * (1.0 - allowed_bias) - allowed_deviations * items.sqrt()).to_int_clamped(0)
+  grown = @grown_to(max_bytes)
+  chance = allowed_deviations * grown.item_variance.sqrt() + allowed_items
+  (grown.items * (1.0 - allowed_bias) - chance).to_int_clamped(0)
 }
 
 // The lowest ceiling with room for so many items, or none if there isn't one.
@@ -76,7 +81,6 @@ pub fn Forecast.ceiling_for(self, items: Int) -> Int? {
   if items <= 0 or @room_under(low) >= items { return low }
 
   var high = @grown_to(Int.max_value()).memory_bytes()
-  if @room_under(high) < items { high = @roomiest_ceiling(high) }
   if @room_under(high) < items { return none }
 
   while high - low > 1 {
@@ -84,28 +88,6 @@ pub fn Forecast.ceiling_for(self, items: Int) -> Int? {
 
     middle = low + (high - low) / 2
     if @room_under(middle) >= items { high = middle } else { low = middle }
-  }
-
-  high
-}
-
-// The room nearly always rises with the ceiling. But a sparse layer's count of keys runs high, so
-// where equal 64-bit hashes spend the target, a smaller last layer can take more items.
-fn Forecast.roomiest_ceiling(self, highest: Int) -> Int {
-  require highest >= @memory_bytes()
-  claim result >= @memory_bytes()
-
-  var low = @memory_bytes(), high = highest
-  while high - low > 2 {
-    decreases high - low
-
-    third = (high - low) / 3
-    lower = @grown_to(low + third)
-    if not lower.is_spent or lower.items < @grown_to(high - third).items {
-      low += third
-    } else {
-      high -= third
-    }
   }
 
   high
@@ -148,7 +130,9 @@ fn Forecast.fill(edit self, start: Start) {
     }
   }
 
-  @items += start.new_items_until(end)
+  items = start.new_items_until(end)
+  @items += items
+  @item_variance += items / F64(start.shape.probe_count)
   @errors = @errors_with(start, end)
 }
 
@@ -160,7 +144,7 @@ fn Forecast.keeps_target(self, start: Start, load: F64) -> Bool {
 fn Forecast.errors_with(self, start: Start, load: F64) -> Tally {
   pass_rate = pass_rate_at(load) + headroom(start.shape)
   keys = start.keys + start.keys_until(load)
-  @errors.with_layer(LayerErrors.of(start.shape, pass_rate, @width, () => keys))
+  @errors.with_layer(LayerErrors.of(start.shape, pass_rate, keys, @width))
 }
 
 // The most that one item can add to a pass rate. A layer is full once it has less than that left.

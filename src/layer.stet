@@ -61,15 +61,10 @@ pub fn Shape.bits_per_key(self) -> F64 { bits_per_probe * F64(@probe_count) }
 // The chance that a layer with this pass rate has a random key.
 pub fn Shape.error_rate(self, pass_rate: F64) -> F64 { pass_rate.powi(@probe_count) }
 
-// Roughly how many keys it has because they were added, or share probes with one that was. It's
-// infinite once every bit is set.
-pub fn Shape.estimated_keys(self, pass_rate: F64) -> F64 {
-  share_set = pass_rate.sqrt().sqrt()
-  bits_per_key = 4.0 * F64(@probe_count)
-  added = 64.0 * F64(@word_count) / bits_per_key * (1.0 / (1.0 - share_set)).ln()
-
-  // A key that's n increments either side of an added one has only n probes of its own to pass.
-  added * (1.0 + pass_rate) / (1.0 - pass_rate)
+// About how many keys a layer has because they were added, or share probes with one that was. A key
+// that's n increments either side of an added one has only n probes of its own to pass.
+pub fn with_neighbors(added_keys: F64, pass_rate: F64) -> F64 {
+  added_keys * (1.0 + pass_rate) / (1.0 - pass_rate)
 }
 
 pub type Layer {
@@ -233,7 +228,10 @@ pub fn Layer.pass_rate(self) -> F64 { F64(@weight) / F64(full_weight) / F64(@wor
 // is set.
 pub fn Layer.added_keys(self) -> F64 {
   bit_count = 64.0 * F64(@words.size)
-  bit_count / @shape.bits_per_key() * -(-F64(@bits_set) / bit_count).log1p()
+  likely = bit_count / @shape.bits_per_key() * -(-F64(@bits_set) / bit_count).log1p()
+
+  // No probe sets more than four bits, which settles the count while there are only a few keys.
+  max(likely, (F64(@bits_set) / (4.0 * F64(@shape.probe_count))).ceil())
 }
 
 data Probe { index: Size, mask: u64 }

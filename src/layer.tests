@@ -4,7 +4,7 @@ const shape = Shape { level: 0, word_count: 200, probe_count: 2, mean_weight_lim
 
 fn Layer.error_rate(self) -> F64 { @shape.error_rate(@pass_rate()) }
 
-fn Layer.estimated_keys(self) -> F64 { @shape.estimated_keys(@pass_rate()) }
+fn Layer.estimated_keys(self) -> F64 { with_neighbors(@added_keys(), @pass_rate()) }
 
 fn key_of(n: Int) -> u64 { splitmix.mix(u64(n)) }
 
@@ -58,8 +58,7 @@ test "the estimate counts the keys that share their probes with an added one" {
     }
   }
 
-  // The weight overstates the share of bits that are set, since fuller words count for more.
-  expect 1.0 <= layer.estimated_keys() / F64(count) <= 1.1
+  expect (layer.estimated_keys() / F64(count)).is_near(1.0, 0.02)
 }
 
 test "a layer knows how many keys it was given, from the first one to far past its limit" {

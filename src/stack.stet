@@ -199,8 +199,8 @@ pub data ErrorRate {
   // The rate if the layers' errors are independent. They nearly are, but a key makes related probes
   // in every layer.
   estimate: F64,
-  // The sum of the layers' rates, which the true one can't exceed however they're related. For a
-  // narrow hash, it also allows for chance.
+  // The sum of the layers' rates, which the true one can't exceed however they're related. It also
+  // allows for chance in the count of equal hashes.
   at_most: F64,
 }
 

@@ -55,17 +55,16 @@ test "the answer gives the room, and no ceiling that's much lower does" (
   expect_answer_near_or_under(filter, filter.memory_bytes() + (Int(extra) << scale))
 }
 
-test "a ceiling is found even where it has more room than a higher one" {
-  var peaks = 0
+// `ceiling_for` relies on this.
+test "a higher ceiling never has less room, even where equal hashes spend the target" {
   for target in 100..130 {
     filter = empty(Settings { ..usual, error_target: F64(target) * 2e-16 })
-    most = room_under(filter, Int.max_value())
+    var room = 0
     for max_bytes in 1_000_000..8_000_000 by 100_000 {
-      if room_under(filter, max_bytes) <= most { continue }
-      peaks += 1
-      expect_answer_near_or_under(filter, max_bytes)
+      expect room <= room_under(filter, max_bytes) <= room_under(filter, Int.max_value())
+      room = room_under(filter, max_bytes)
     }
-  }
 
-  expect peaks > 0
+    expect_answer_near_or_under(filter, 8_000_000)
+  }
 }

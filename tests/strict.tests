@@ -36,7 +36,7 @@ test "the estimate, the status and the room follow the count of hashes, however 
   })
 
   room = filter.room()
-  expect allowed_hashes * 0.98 - 4.0 * allowed_hashes.sqrt() - 1.0 <= F64(room) <= allowed_hashes
+  expect allowed_hashes * 0.98 - 1.5 * allowed_hashes.sqrt() - 5.0 <= F64(room) <= allowed_hashes
 
   for count in 1..=(2 << scale) + 1 {
     _ = filter.add(Int(first_item) + count)
