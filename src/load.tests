@@ -12,6 +12,13 @@ test "a layer's pass rate is the one that its load gives" {
   }
 }
 
+// A forecast of a few more items goes by the slope, and not by the rate itself.
+test "the pass rate rises as the formula does, over any short range of loads" (part: u16) {
+  load = 20.0 * (F64(part) / 65_536.0).powi(2)
+  rise = pass_rate_at(load + 0.001) - pass_rate_at(load)
+  expect (rise / (exact_pass_rate(load + 0.001) - exact_pass_rate(load))).is_near(1.0, 0.003)
+}
+
 test "a load is found again from its pass rate" (part: u16) {
   load = 32.0 * F64(part) / 65_536.0
   expect load_at(pass_rate_at(load)).is_near(load, 1e-9)
