@@ -19,8 +19,8 @@ None.
    target. Once I've been told, adding never clears it.
 10. While my errors are within the target, I'm not told that the ceiling is reached until all but 1% of
     it is used, or all but 4,096 bytes if that's more. Only the 2 TiB limit comes sooner.
-11. With a good hash, if I'm told that there's room for some more items, I can add that many and the
-    target still holds.
+11. With a good hash, at any target and whatever my filter has been through, I can add all of its room
+    and the target still holds.
 12. However often I raise the ceiling, and in whatever steps, growing never spends more than one shard's
     part of the target.
 13. Once my filter has taken a new hasher, that hasher restores whatever I save.

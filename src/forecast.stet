@@ -1,6 +1,7 @@
 // Forecasts how many more items a filter can take, by filling its layers on paper in the order that
 // `add` would, until the ceiling or the target ends it.
 
+import ./crowding { crowding, unevenness }
 import ./errors { LayerErrors, Tally }
 import ./layer { Layer, Shape, full_weight, max_probe_weight }
 import ./load { load_at, pass_rate_at }
@@ -14,9 +15,12 @@ const allowed_deviations = 4.0
 // A small count has a long tail, so it's lowered by a few items too.
 const allowed_items = 4.0
 
-// It's also lowered by this share. The formulas take the layers to be independent, which makes them
-// up to half of it too hopeful at loose targets.
+// It's also lowered by this share, for what the formulas leave out.
 const allowed_bias = 0.01
+
+// What one probe adds to a word's pass rate, if that word is unusually full. That's the usual
+// weight of thousands in a sparse layer, which matters if an item has only one probe.
+const unlucky_probe = 0.03
 
 // Enough to find a layer's last item, however large it is.
 const halvings = 44
@@ -27,6 +31,7 @@ pub type Forecast {
   width: HashWidth,
   growth: Growth,
   errors: Tally,
+  unevenness: F64 = 0.0,
   items: F64,
   item_variance: F64 = 0.0,
   // Whether the errors reached the target first, in which case `items` stops there.
@@ -47,11 +52,13 @@ pub fn Forecast.new(stack: Stack, width: HashWidth) -> Forecast {
 
   for layer in stack.layers {
     forecast.errors = forecast.errors.with_layer(LayerErrors.of_layer(layer, width))
+    forecast.unevenness += unevenness(layer.shape, layer.pass_rate())
   }
 
   for layer in reverse stack.layers {
     if forecast.is_spent or layer.is_full() { continue }
     forecast.errors = forecast.errors.without_layer(LayerErrors.of_layer(layer, width))
+    forecast.unevenness -= unevenness(layer.shape, layer.pass_rate())
     forecast.fill(Start {
       shape: layer.shape,
       load: load_at(layer.pass_rate()),
@@ -115,10 +122,9 @@ fn Forecast.grown_to(self, max_bytes: Int) -> Forecast {
 // A layer as it is before it's filled.
 data Start { shape: Shape, load: F64 = 0.0, keys: F64 = 0.0 }
 
-// Adds the items that a layer takes, and its errors, which mustn't be in the tally yet.
+// Adds the items that a layer takes, its errors and its unevenness, which mustn't be counted yet.
 fn Forecast.fill(edit self, start: Start) {
-  limit = F64(start.shape.mean_weight_limit) / F64(full_weight)
-  var end = max(load_at(limit - headroom(start.shape)), start.load)
+  var end = max(load_at(full_pass_rate(start.shape)), start.load)
 
   if not @keeps_target(start, end) {
     @is_spent = true
@@ -130,10 +136,12 @@ fn Forecast.fill(edit self, start: Start) {
     }
   }
 
-  items = start.new_items_until(end)
+  crowded = crowding(@unevenness, start.shape, pass_rate_at(start.load), pass_rate_at(end))
+  items = start.new_items_until(min(end, start.sure_load())) / crowded
   @items += items
   @item_variance += items / F64(start.shape.probe_count)
   @errors = @errors_with(start, end)
+  @unevenness += unevenness(start.shape, pass_rate_at(end))
 }
 
 fn Forecast.keeps_target(self, start: Start, load: F64) -> Bool {
@@ -150,6 +158,16 @@ fn Forecast.errors_with(self, start: Start, load: F64) -> Tally {
 // The most that one item can add to a pass rate. A layer is full once it has less than that left.
 fn headroom(shape: Shape) -> F64 {
   F64(shape.probe_count) * F64(max_probe_weight) / F64(full_weight) / F64(shape.word_count)
+}
+
+fn full_pass_rate(shape: Shape) -> F64 {
+  F64(shape.mean_weight_limit) / F64(full_weight) - headroom(shape)
+}
+
+// The load that the layer reaches before it's full, even with an unlucky probe on the way.
+fn Start.sure_load(self) -> F64 {
+  margin = unlucky_probe / F64(@shape.probe_count) / F64(@shape.word_count)
+  max(load_at(full_pass_rate(@shape) - margin), @load)
 }
 
 fn Start.keys_until(self, load: F64) -> F64 {
