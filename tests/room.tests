@@ -33,6 +33,14 @@ test "a narrow hash ends the room before the ceiling does" {
   expect 2_700_000 <= filter.room() <= 2_885_000 and filter.ceiling_for(5_000_000) is none
 }
 
+test "small first layers don't end the room early, when the errors come near the target" {
+  (initial_capacity, max_bytes, least, fits) =
+    each((100, 8_500_000, 2_583_811, 2_637_562), (1, 9_500_000, 2_848_805, 2_907_964))
+  hasher = Hasher("xxh64, low half", low_bits, sample: -1, width: 32)
+  filter = Filter.new(hasher, Settings { ..usual, max_bytes, initial_capacity })
+  expect least <= filter.room() <= fits and filter.ceiling_for(2_500_000) is not none
+}
+
 test "the room is a little under what fits, at loose and strict targets" {
   error_target = each(0.9, 0.1, 0.001, 1e-9)
   initial_capacity = each(1, 5000)
