@@ -93,6 +93,44 @@ test "the room is true after any merges, overfilling and raises, at any width" (
   }
 }
 
+type Capacity = Int where 1 <= it <= 300
+type Shards = Int where 1 <= it <= 2
+
+// The width changes no bits. So this fills a filter to its ceiling, and then finds the narrowest
+// hash with which the target would have held all the way.
+test "the room is close to what fits, even if the errors at the ceiling are near the target" (
+  halvings: Halvings,
+  initial_capacity: Capacity,
+  shards: Shards,
+  extra: u16,
+) {
+  set_time_limit(120s)
+  error_target = F64(0.02).ldexp(-halvings / 2)
+  settings = Settings {
+    error_target,
+    max_bytes: 100_000 + 2 * Int(extra),
+    initial_capacity,
+    shards,
+  }
+
+  var full = empty(settings), fits = 0, next = 0
+  while full.status() == :target_holds {
+    // Asking less often is quicker, and this many can't pass the ceiling by much.
+    for item in next..next + 100 { fits += Int(full.add(item) == :definitely_new) }
+    next += 100
+  }
+
+  var unused = empty(settings)
+  for width in reverse 1..=64 {
+    hasher = Hasher("identity", identity, sample: 0, width)
+    full.set_hasher(hasher, sample: 0)
+    if full.estimated_error_rate() > 0.95 * error_target { break }
+
+    unused.set_hasher(hasher, sample: 0)
+    expect fits - fits / 50 - 1000 <= unused.room() <= fits
+  }
+}
+
 test "the room under the highest ceiling ends at the 2 TiB layer" {
   room = empty(Settings { ..usual, max_bytes: Int.max_value() }).room()
   expect 1 << 39 < room < 1 << 41
