@@ -50,8 +50,8 @@ None.
   layer twice the largest wouldn't fit, and `:target_missed` if it would. The filter grows either way.
 - A ceiling can be set to anything from the memory in use upward. A lower one is refused with
   `:below_memory_in_use`.
-- The room is 0 unless the status is `:target_holds`. Where the ceiling ends it, it's low by at most 2%
-  plus 1,000 items, so it can be 0 while the last few still fit.
+- The room is 0 unless the status is `:target_holds`. It errs low, by as much as README.md says, so it
+  can be 0 while the last few items still fit.
 - The ceiling that's needed for some more items gives at least that much room, and is at most 2% plus
   4,096 bytes above the lowest that would. It can be lower than the present one.
 - Another sample's hash is refused with the same errors as another name: `:saved_with_other_hash` and

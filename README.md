@@ -95,14 +95,27 @@ can't take back the errors of an overfilled layer:
 
 ```stet
 if seen.room() < batch.size {
-  seen.set_ceiling(seen.ceiling_for(batch.size) else panic("no ceiling would keep the target"))
+  if seen.ceiling_for(batch.size) is some(max_bytes) {
+    seen.set_ceiling(max_bytes)
+  } else {
+    Log.line("no ceiling is sure to keep the target")
+  }
 }
 ```
 Each small raise adds a layer, which slows lookups, so ask for several batches at once if you can.
 The room, and the ceiling that's needed for more items, are for added rows and not merged ones.
-`room()` allows for unopened layers, merges and the hash's width, and is 0 unless the target holds. It
-errs low, by at most 2% plus 1,000 items where the ceiling ends it. Neither question changes the filter
-or reads its bits, and the two together took 0.3 ms when asking about 500 billion items.
+Neither question changes the filter or reads its bits, and the two together took 0.3 ms when asking
+about 500 billion items.
+
+`room()` allows for unopened layers, earlier merges and the hash's width, and is 0 unless the target
+holds. It errs low, by at most 2% plus 1,000 items where the ceiling ends it. In two cases it has to be
+lower still to be safe, and `ceiling_for` may then ask for more, or give none for items that would fit:
+- **The errors at the ceiling would be over 10%,** as after overfilling at a loose target. New items then
+  fill a layer unevenly. The room is a few percent low at first, about 15% low at 90% errors, and a small
+  part of what fits at over 99%.
+- **They would be within a twentieth of the target.** Chance then decides whether the target lasts that
+  far, mostly if `initial_capacity` is under 1,000. The room stops where it could be lost, which may be
+  less than half way.
 
 **Merging** needs the same hasher and settings, apart from `max_bytes`. Full layers are kept side by
 side while they fit, so the result can take the memory and the lookup time of both filters. Merge
@@ -196,9 +209,9 @@ them share two gaps:
 - **The room, and the ceiling that it needs.** tests/room.tests holds the room to the items that
   filters then take, after merges, overfilling and raises, and with narrow hashes. tests/planning.tests
   checks that setting the answer of `ceiling_for` gives the room, and that no much lower one would.
-  test/planned_import.stet runs five million rows, and times both questions. REVIEWS.md has cases that
-  they miss: the room can be 7% to 17% low with a 32-bit hash and an `initial_capacity` of 100 or less,
-  and too high after overfilling at targets of 0.6 or more.
+  test/planned_import.stet runs five million rows, and times both questions. tests/crowding.tests
+  adds all the room when nearly all of a loose target is spent. The forecast's allowances for chance and
+  for uneven filling were fitted to trials, so a room that's too high is very unlikely but not ruled out.
 - **That adding never lowers the errors,** smaller layers included. The prover can't show that `ln`,
   `log1p`, `powi` and `sqrt` never fall. Other formulas would change the status at its boundary, and
   remembering the status would mean working out the errors in `add`.

@@ -127,12 +127,14 @@ pub fn Filter.status(self) -> Status {
 }
 
 // How many more items can be reported as new with the status still :target_holds afterward. It's 0
-// under any other status. It errs low, by at most 2% plus 1,000 items if the ceiling is what ends
-// it.
+// under any other status, and is for added items and not merged ones.
+//
+// It errs low, by at most 2% plus 1,000 items if the ceiling is what ends it. It can be lower still
+// if the errors would by then be over 10%, or within a twentieth of the target.
 pub fn Filter.room(self) -> Int { Forecast(@stack, @width).room_under(@settings().max_bytes) }
 
 // The ceiling that `set_ceiling` needs for `room` to be at least so many items, which may be lower
-// than the present one. It's none if no ceiling would do.
+// than the present one. It's none if no ceiling would give that room.
 pub fn Filter.ceiling_for(self, items: Int) -> Int? { Forecast(@stack, @width).ceiling_for(items) }
 
 // The chance, from 0 to 1, that a new item would now be mistaken for a seen one.

@@ -14,7 +14,10 @@ import ./layer { Shape }
 pub fn unevenness(shape: Shape, pass_rate: F64) -> F64 {
   other_probes_pass = pass_rate.powi(Int(shape.probe_count) - 1)
   sensitivity = F64(shape.probe_count) * other_probes_pass / (1.0 - shape.error_rate(pass_rate))
-  sensitivity * sensitivity * pass_rate * (1.0 - pass_rate)
+
+  // A few words can be far less alike than usual.
+  chance = 1.0 + 6.0 / F64(shape.word_count).sqrt()
+  sensitivity * sensitivity * pass_rate * (1.0 - pass_rate) * chance
 }
 
 // At most how many times fewer items take a layer from one pass rate to another, than would if they

@@ -16,11 +16,15 @@ const allowed_deviations = 4.0
 const allowed_items = 4.0
 
 // It's also lowered by this share, for what the formulas leave out.
-const allowed_bias = 0.01
+const allowed_bias = 0.003
 
-// What one probe adds to a word's pass rate, if that word is unusually full. That's the usual
-// weight of thousands in a sparse layer, which matters if an item has only one probe.
-const unlucky_probe = 0.03
+// A layer that's full before this load owes most of its weight to a few words, so its count is far
+// less sure. That's only a small cut, at a target of about a half or more.
+const sparse_load = 4.0
+
+// A layer's last item can add as much as its own probes and so many more usually do. It adds more
+// about once in a million.
+const allowed_probes = 6.0
 
 // Enough to find a layer's last item, however large it is.
 const halvings = 44
@@ -31,6 +35,8 @@ pub type Forecast {
   width: HashWidth,
   growth: Growth,
   errors: Tally,
+  // The sum of the squares of what an unlucky last item would add to each layer's errors.
+  bad_luck: F64 = 0.0,
   unevenness: F64 = 0.0,
   items: F64,
   item_variance: F64 = 0.0,
@@ -59,11 +65,7 @@ pub fn Forecast.new(stack: Stack, width: HashWidth) -> Forecast {
     if forecast.is_spent or layer.is_full() { continue }
     forecast.errors = forecast.errors.without_layer(LayerErrors.of_layer(layer, width))
     forecast.unevenness -= unevenness(layer.shape, layer.pass_rate())
-    forecast.fill(Start {
-      shape: layer.shape,
-      load: load_at(layer.pass_rate()),
-      keys: layer.added_keys(),
-    })
+    forecast.fill(Start(layer.shape, forecast.unevenness, layer.pass_rate(), layer.added_keys()))
   }
 
   forecast
@@ -113,65 +115,75 @@ fn Forecast.grown_to(self, max_bytes: Int) -> Forecast {
 
     shape = settings.next_shape(grown.growth) else break
     grown.growth = grown.growth.with_layer(shape)
-    grown.fill(Start { shape })
+    grown.fill(Start(shape, grown.unevenness))
   }
 
   grown
 }
 
 // A layer as it is before it's filled.
-data Start { shape: Shape, load: F64 = 0.0, keys: F64 = 0.0 }
+data Start { shape: Shape, others_unevenness: F64, load: F64, keys: F64, last_item_margin: F64 }
+
+fn Start.new(shape: Shape, others_unevenness: F64, pass_rate: F64 = 0.0, keys: F64 = 0.0) -> Start {
+  // What a probe usually adds to the pass rate once the layer is full.
+  probe_rise = (pass_rate_at(load_at(limit(shape)) + 1.0) - limit(shape)) / F64(shape.word_count)
+  last_item_margin = probe_rise * (F64(shape.probe_count) + allowed_probes)
+  Start { shape, others_unevenness, load: load_at(pass_rate), keys, last_item_margin }
+}
 
 // Adds the items that a layer takes, its errors and its unevenness, which mustn't be counted yet.
 fn Forecast.fill(edit self, start: Start) {
-  var end = max(load_at(full_pass_rate(start.shape)), start.load)
+  probes = F64(start.shape.probe_count)
+  full_load = load_at(full_pass_rate(start.shape))
 
-  if not @keeps_target(start, end) {
+  // On average, the last item takes it half an item past being full.
+  var end = max(full_load, start.load) + probes / F64(start.shape.word_count) / 2.0
+
+  if not @with_errors(start, end).keeps_target() {
     @is_spent = true
     var over = end
     end = start.load
     for _ in 0..halvings {
       middle = (end + over) / 2.0
-      if @keeps_target(start, middle) { end = middle } else { over = middle }
+      if @with_errors(start, middle).keeps_target() { end = middle } else { over = middle }
     }
   }
 
-  crowded = crowding(@unevenness, start.shape, pass_rate_at(start.load), pass_rate_at(end))
-  items = start.new_items_until(min(end, start.sure_load())) / crowded
+  likely = start.new_items_until(end)
+  extra_deviations = 3.0 * max(sparse_load - full_load, 0.0)
+  items = max(likely - extra_deviations * (likely / probes).sqrt(), 0.0)
+
+  self = @with_errors(start, end)
   @items += items
-  @item_variance += items / F64(start.shape.probe_count)
-  @errors = @errors_with(start, end)
+  @item_variance += items / probes
   @unevenness += unevenness(start.shape, pass_rate_at(end))
 }
 
-fn Forecast.keeps_target(self, start: Start, load: F64) -> Bool {
-  @errors_with(start, load).at_most() <= @settings.error_target
+fn Forecast.keeps_target(self) -> Bool {
+  @errors.at_most() + @bad_luck.sqrt() <= @settings.error_target
 }
 
-// With the headroom, a full layer is taken to be at its limit, which it can't pass.
-fn Forecast.errors_with(self, start: Start, load: F64) -> Tally {
-  pass_rate = pass_rate_at(load) + headroom(start.shape)
-  keys = start.keys + start.keys_until(load)
-  @errors.with_layer(LayerErrors.of(start.shape, pass_rate, keys, @width))
+// Chance decides how far a layer's last item takes it. That's a few percent of a small layer's
+// errors, but the layers won't all be unlucky at once.
+fn Forecast.with_errors(self, start: Start, load: F64) -> Forecast {
+  Start { shape, keys, last_item_margin, .. } = start
+  pass_rate = pass_rate_at(load)
+  errors = LayerErrors.of(shape, pass_rate, keys + start.keys_until(load), @width)
+  excess = shape.error_rate(pass_rate + last_item_margin) - shape.error_rate(pass_rate)
+  Forecast { ..self, errors: @errors.with_layer(errors), bad_luck: @bad_luck + excess * excess }
 }
 
-// The most that one item can add to a pass rate. A layer is full once it has less than that left.
-fn headroom(shape: Shape) -> F64 {
-  F64(shape.probe_count) * F64(max_probe_weight) / F64(full_weight) / F64(shape.word_count)
-}
+fn limit(shape: Shape) -> F64 { F64(shape.mean_weight_limit) / F64(full_weight) }
 
+// A layer is full once it has less left than the most that one item can add.
 fn full_pass_rate(shape: Shape) -> F64 {
-  F64(shape.mean_weight_limit) / F64(full_weight) - headroom(shape)
-}
-
-// The load that the layer reaches before it's full, even with an unlucky probe on the way.
-fn Start.sure_load(self) -> F64 {
-  margin = unlucky_probe / F64(@shape.probe_count) / F64(@shape.word_count)
-  max(load_at(full_pass_rate(@shape) - margin), @load)
+  most_added = F64(shape.probe_count) * F64(max_probe_weight) / F64(full_weight)
+  limit(shape) - most_added / F64(shape.word_count)
 }
 
 fn Start.keys_until(self, load: F64) -> F64 {
-  (load - @load) * F64(@shape.word_count) / F64(@shape.probe_count)
+  crowded = crowding(@others_unevenness, @shape, pass_rate_at(@load), pass_rate_at(load))
+  (load - @load) * F64(@shape.word_count) / F64(@shape.probe_count) / crowded
 }
 
 // Some of those keys pass the layer on the way, and so aren't reported as new. Simpson's rule gives

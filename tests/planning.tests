@@ -43,6 +43,16 @@ test "the answer gives the room, and no ceiling that's much lower does" (
   extra: u16,
   scale: Scale,
 ) {
+  filter = after_merges(halvings, width, counts)
+  expect_answer_near_or_under(filter, filter.memory_bytes() + (Int(extra) << scale))
+}
+
+test "that goes for a layer that's crowded, and that equal hashes end early" {
+  filter = after_merges(halvings: 2, width: 43, counts: [46, 131, 129, 127])
+  expect_answer_near_or_under(filter, filter.memory_bytes() + (7508 << 28))
+}
+
+fn after_merges(halvings: Halvings, width: Width, counts: [u8; 4]) -> Filter<Int> {
   hasher = Hasher("identity", identity, sample: 0, width)
   settings = Settings { ..roomy, error_target: F64(1.9).ldexp(-halvings), max_bytes: 12_000 }
   var filter = Filter.new(hasher, Settings { ..settings, max_bytes: 48_000 })
@@ -52,7 +62,7 @@ test "the answer gives the room, and no ceiling that's much lower does" (
     filter.merge(other)
   }
 
-  expect_answer_near_or_under(filter, filter.memory_bytes() + (Int(extra) << scale))
+  filter
 }
 
 // `ceiling_for` relies on this.
