@@ -54,7 +54,11 @@ demo/main.stet also merges two filters and runs into the ceiling. Build it with
 | `shards` | 2 | How many filters, this one included, can each be merged once within the target. |
 
 **The hash** is yours, and items can be of any type. If strangers choose the items, use a keyed
-hash such as SipHash. The filter can't see either of these mistakes:
+hash such as SipHash. The filter can't see any of these mistakes:
+- **A poor hash.** A good one, such as xxh64 or SipHash, gives two different items the same hash no more
+  often than chance would, however alike they are. A CRC isn't one. Of 2,500,000 rows such as
+  `member7@example.com`, CRC-32C had 51,837 dropped as seen, where the low 32 bits of xxh64 had 1,386.
+  Neither the estimate nor the status shows a poor hash: that filter said `:target_holds` and 0.09%.
 - **A wrong width.** The width is how many bits the hash has, from 1 to 64, and it's taken on trust.
   The estimate and the status count equal hashes by it: ten million items with a 32-bit hash make
   0.2% errors, whatever the target. If you state too many bits, neither shows them. A restore takes

@@ -47,8 +47,11 @@ pub type Hasher<Item> {
 
 // The sample is any item that you'll always give. Only its hash is kept, so it may be a borrow.
 //
-// The width is how many bits the hash has, such as 32 for a CRC-32. It's taken on trust, and a
-// filter refuses one that isn't from 1 to 64.
+// The hash has to spread items as if at random, as xxh64 does. A checksum such as a CRC doesn't,
+// and neither the estimate nor the status would show the items that it loses.
+//
+// The width is how many bits the hash has, such as 64 for xxh64, or 32 for its low half. It's taken
+// on trust, and a filter refuses one that isn't from 1 to 64.
 pub fn Hasher.new(name: Str, take hash: fn(Item) -> u64, sample: Item, width: Int) -> Hasher<Item> {
   Hasher { name, hash, sample_hash: hash(sample), width }
 }
