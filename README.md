@@ -108,7 +108,7 @@ if seen.room() < batch.size {
 ```
 Each small raise adds a layer, which slows lookups, so ask for several batches at once if you can.
 The room, and the ceiling that's needed for more items, are for added rows and not merged ones.
-Neither question changes the filter or reads its bits, and the two together took 0.3 ms when asking
+Neither question changes the filter or reads its bits, and the two together took 0.4 ms when asking
 about 500 billion items.
 
 `room()` allows for unopened layers, earlier merges and the hash's width, and is 0 unless the target
@@ -128,8 +128,8 @@ another shard, so keeping two filters in step by merging can lose the target.
 
 A merge that's short of room may fail with `:ceiling_too_low`, and then changes nothing. While your
 filter says `:target_holds`, it fails if it would overfill a layer, even if the settings are equal. Under
-another status, it overfills layers to make them fit. A ceiling of both filters' memory together always
-does:
+another status, it overfills layers instead, and only fails if that can't make them fit. A ceiling of
+both filters' memory together always does:
 
 ```stet
 both = seen.memory_bytes() + other.memory_bytes()
@@ -230,6 +230,9 @@ them share two gaps:
 - **The estimate.** It's within 3% of those counts, beyond sampling error. It can be too high if
   merged filters had many of the same items, since it counts their shared errors twice. At targets too
   strict to sample, tests/strict.tests holds it to within 3% of the exact rate, from the first item on.
+  The 3% doesn't hold far past the ceiling, where a merged filter overfills several layers of one size.
+  Trials there found it up to 6% low in filters of a few kB or more, and from 12% low to 8% high in
+  tiny ones.
 - **Narrow hashes.** At each width up to 16, tests/widths.tests checks every possible hash, and holds
   the status to the exact error rate. test/narrow_hash.stet runs ten million items at 32 bits. Tests
   also check that the width changes neither the bits, the growth nor which targets are accepted.

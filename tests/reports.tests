@@ -1,5 +1,7 @@
 import growing_filter { Settings }
-import ./helpers { cramped, empty, filled, measured_error_rate, roomy }
+import ./helpers {
+  add_rows, count_seen, cramped, empty, filled, measured_error_rate, of_members, roomy,
+}
 
 test "an empty filter makes no errors" {
   filter = empty(roomy)
@@ -11,6 +13,17 @@ test "the estimate matches the errors that are made, before and after the ceilin
   estimate = filter.estimated_error_rate()
   deviation = (estimate * (1.0 - estimate) / 100_000.0).sqrt()
   expect (measured_error_rate(filter) - estimate).abs() <= 4.0 * deviation
+}
+
+// Each of the twins takes what the other lacks, so their errors are far from independent.
+test "the estimate is low in a tiny merged filter that's far past its ceiling" {
+  settings = Settings { error_target: 0.9, max_bytes: 208, initial_capacity: 1, shards: 1 }
+  var filter = of_members(settings, 0, 29)
+  filter.merge(of_members(settings, 29, 87))
+  add_rows(edit filter, 0, 10_000)
+  expect filter.status() == :ceiling_reached
+    and filter.estimated_error_rate().to_fixed(3) == "0.926"
+  expect count_seen(filter, 1_000_000, 1_040_000) == 40_000
 }
 
 test "the target holds until the moment that a filter with more room would grow" {
