@@ -1,6 +1,6 @@
 import growing_filter { Filter, Hasher, Settings }
 import xxh
-import ./helpers { count_seen, cramped, empty, filled, measured_error_rate, roomy }
+import ./helpers { count_seen, cramped, empty, filled, identity, measured_error_rate, roomy }
 
 fn hash_text(text: Str) -> u64 { xxh.xxh64(text) }
 
@@ -58,4 +58,19 @@ test "at a target of 0.001, an item takes 3 to 7 bytes once a few layers have fi
     expect 3 <= (F64(filter.memory_bytes()) / F64(count)).round() <= 7
     _ = filter.add(count)
   }
+}
+
+test "when a new filter has several things wrong, the first of them is named" {
+  var settings = Settings { error_target: 5.0, max_bytes: 0, initial_capacity: 0, shards: 0 }
+  expect Filter.new(
+    Hasher("identity", identity, sample: 0, width: 0),
+    settings,
+  ) fails :bad_hash_width
+  expect empty(settings) fails :bad_error_target
+  settings.error_target = 0.001
+  expect empty(settings) fails :bad_initial_capacity
+  settings.initial_capacity = 10_000
+  expect empty(settings) fails :bad_shards
+  settings.shards = 2
+  expect empty(settings) fails :ceiling_too_low
 }

@@ -1,6 +1,7 @@
 import growing_filter { Filter, Hasher, Settings }
 import ./helpers {
-  count_seen, cramped, empty, filled, identity, measured_error_rate, roomy, squeeze_in,
+  count_seen, cramped, empty, filled, identity, measured_error_rate, of_members, roomy, squeeze_in,
+  usual,
 }
 
 test "as many filters as there are shards meet the target once merged, and as they grow on" {
@@ -161,4 +162,56 @@ test "the target holds for as long as it's said to, even after too many merges" 
   }
 
   expect measured_error_rate(filter) <= settings.error_target
+}
+
+test "a merge that's short of room goes ahead once too many merges have lost the target" {
+  settings = Settings { ..usual, shards: 1 }
+  var filter = of_members(settings)
+  for shard in 0..12 {
+    filter.merge(of_members(settings, shard * 30_000, (shard + 1) * 30_000))
+  }
+
+  expect filter.status() == :target_missed
+  expect filter.layer_count() == 24 and filter.memory_bytes() == 1_158_144
+
+  filter.set_ceiling(1_188_144)
+  expect filter.status() == :target_missed
+
+  filter.merge(of_members(settings, 360_000, 390_000))
+  expect count_seen(filter, 0, 390_000) == 390_000 and filter.layer_count() == 24
+  expect filter.status() == :ceiling_reached
+  expect filter.estimated_error_rate().to_fixed(4) == "0.0308"
+}
+
+test "a merge that brings nothing new needs no spare memory, and changes nothing" {
+  settings = Settings { ..usual, max_bytes: 1_900_000 }
+  var filter = of_members(settings, 0, 640_000)
+  expect filter.memory_bytes() == settings.max_bytes
+
+  before = filter.save()
+  same = Filter.restore(filter.hasher(), before)
+  for other in [of_members(settings), same, of_members(settings, 0, 100_000)] {
+    filter.merge(other)
+    expect filter.save() == before
+  }
+}
+
+test "with no spare memory, a full first layer can be merged with one row but not with 3,000" {
+  settings = Settings { ..usual, max_bytes: 482_176 }
+  var filter = of_members(settings, 0, 100_000)
+  expect filter.merge(of_members(settings, 100_000, 103_000)) fails :ceiling_too_low
+
+  filter.merge(of_members(settings, 100_000, 100_001))
+  expect filter.layer_count() == 4 and filter.status() == :target_holds
+}
+
+test "when a merge has several things wrong, the first of them is named" {
+  var filter = empty(cramped)
+  settings = Settings { ..roomy, error_target: 0.02 }
+  renamed = Hasher("other", identity, sample: 0, width: 64)
+  expect filter.merge(Filter.new(renamed, settings)) fails :different_hash
+
+  too_large = filled(settings, 0, 5000)
+  expect too_large.memory_bytes() > cramped.max_bytes
+  expect filter.merge(too_large) fails :different_settings
 }

@@ -1,6 +1,6 @@
 // The ceiling that's needed for so many more items.
 import growing_filter { Filter, Hasher, Settings }
-import ./helpers { empty, filled, identity, of_members, roomy, usual }
+import ./helpers { add_rows, empty, filled, identity, of_members, roomy, usual }
 
 fn room_under(filter: Filter<Int>, max_bytes: Int) -> Int {
   var moved = copy filter
@@ -77,4 +77,28 @@ test "a higher ceiling never has less room, even where equal hashes spend the ta
 
     expect_answer_near_or_under(filter, 8_000_000)
   }
+}
+
+test "the room and the ceiling that's needed are exact figures, before and after some rows" {
+  var filter = of_members(Settings { ..usual, max_bytes: 1_000_000 })
+  expect filter.room() == 350_455 and filter.ceiling_for(5_000_000) == 15_053_912
+  add_rows(edit filter, 0, 100_000)
+  expect filter.room() == 250_770 and filter.ceiling_for(1_000_000) == 3_255_384
+}
+
+// This is README.md's way of raising the ceiling.
+test "asking for as many rows again as have been added takes few raises and few layers" {
+  batch_size = 10_000
+  var filter = of_members(Settings { ..usual, max_bytes: 1_000_000 }), raises = 0
+  for added in 0..1_000_000 by batch_size {
+    if filter.room() < batch_size {
+      filter.set_ceiling(filter.ceiling_for(added) else panic("some ceiling would do"))
+      raises += 1
+    }
+
+    add_rows(edit filter, added, added + batch_size)
+  }
+
+  expect raises == 2 and filter.status() == :target_holds
+  expect filter.layer_count() == 7 and filter.memory_bytes() == 4_066_848
 }

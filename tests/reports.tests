@@ -26,6 +26,16 @@ test "the estimate is low in a tiny merged filter that's far past its ceiling" {
   expect count_seen(filter, 1_000_000, 1_040_000) == 40_000
 }
 
+test "the estimate is low in a tiny filter that was once overfilled, even with no merge" {
+  settings = Settings { error_target: 0.9, max_bytes: 176, initial_capacity: 100, shards: 1 }
+  var filter = of_members(settings, 29_121, 29_452)
+  filter.set_ceiling(4272)
+  add_rows(edit filter, 30_877, 35_944)
+  expect filter.layer_count() == 5 and filter.memory_bytes() == 3792
+  expect filter.status() == :target_holds and filter.estimated_error_rate().to_fixed(3) == "0.493"
+  expect count_seen(filter, 1_000_000, 1_100_000) == 52_280
+}
+
 test "the target holds until the moment that a filter with more room would grow" {
   var small = empty(cramped), large = empty(roomy), n = 0
   while small.status() == :target_holds {

@@ -73,6 +73,13 @@ test "any flipped bit, lost end or extra byte is refused" {
   expect refusal(concat([saved, "x"])) == :damaged
 }
 
+test "a bad width is named before a file that isn't a filter" {
+  expect Filter.restore(Hasher("identity", identity, sample: 0, width: 0), [
+    0,
+  ]) fails :bad_hash_width
+  expect refusal([0]) == :unknown_format
+}
+
 test "an altered file with a correct checksum is refused, or gives a filter that works" {
   saved = filled(tiny, 0, 60).save()
   for at in 0..saved.size - 4 {
