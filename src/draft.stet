@@ -1,7 +1,8 @@
 // A layer as it would be if others were merged into it. It only borrows their bits, so a merge can
 // be tried out with no memory to spare.
 
-part of layer
+import ./layer { Bits, Layer, Shape, full_weight, max_word_count }
+import ./twins { merged_weight }
 
 pub type Draft { shape: Shape, parts: List<read Layer>, weight: Int }
   claim @shape.is_in_range() and 0 <= @weight <= full_weight * max_word_count

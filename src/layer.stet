@@ -7,7 +7,7 @@
 // keeps the sum of n^4 over its words, which is its weight. So it knows its error rate from the
 // bits themselves, and needs no count of items, which a merge would make wrong.
 
-part draft, odds
+part odds
 
 import bytes { Bytes }
 import splitmix
@@ -26,9 +26,6 @@ pub const max_word_count = 1 << 38
 
 // What a Layer takes apart from its words, rounded up.
 pub const overhead_bytes = 64
-
-// So many words give a layer's mean weight to within about 15%.
-const sample_word_count = 64
 
 pub data Shape {
   // How many times the filter had grown when it opened this layer.
@@ -69,7 +66,7 @@ pub fn with_neighbors(added_keys: F64, pass_rate: F64) -> F64 {
 
 pub type Layer {
   pub readonly shape: Shape,
-  words: List<u64>,
+  pub readonly words: List<u64>,
   pub readonly weight: Int,
   pub readonly bits_set: Int,
 } where words.size == shape.word_count
@@ -168,45 +165,6 @@ pub Layer is Bits {
   fn word(self, index: Size) -> u64 { @words[index] }
 }
 
-// The weight that `merge` would leave.
-internal fn merged_weight(bits: any Bits, other: Layer) -> Int {
-  require other.shape == bits.shape()
-  claim result == bits.weight_with(other) and 0 <= result <= full_weight * max_word_count
-
-  var weight = 0
-  for index, word in other.words { weight += weight_of(bits.word(index) | word) }
-
-  weight
-}
-
-// About how much weight `merge` would add. Keys are spread evenly, so the first few words are a
-// fair sample.
-internal fn estimated_added_weight(bits: any Bits, other: Layer) -> F64 {
-  require other.shape == bits.shape()
-
-  sample = other.words.first_items(sample_word_count)
-  var added = 0
-  for index, word in sample {
-    ours = bits.word(index)
-    added += weight_of(ours | word) - weight_of(ours)
-  }
-
-  F64(added) * F64(other.words.size) / F64(sample.size)
-}
-
-// Whether it has every bit that the other has. For unrelated layers, the first few words settle it.
-internal fn includes(bits: any Bits, other: any Bits) -> Bool {
-  require other.shape() == bits.shape()
-  claim result
-    == every index in 0..bits.shape().word_count { has_bits(bits.word(index), other.word(index)) }
-
-  for index in 0..bits.shape().word_count {
-    if not has_bits(bits.word(index), other.word(index)) { return false }
-  }
-
-  true
-}
-
 // Whether one more item could take the layer past its share of the error target.
 pub fn Layer.is_full(self) -> Bool {
   claim result == not @has_room()
@@ -252,9 +210,9 @@ fn mask_of(draw: u64) -> u64 {
 
 fn bit(draw: u64) -> u64 { u64(1) << Int(draw & 63) }
 
-fn has_bits(word: u64, mask: u64) -> Bool { (word & mask) == mask }
+internal fn has_bits(word: u64, mask: u64) -> Bool { (word & mask) == mask }
 
-fn weight_of(word: u64) -> Int {
+internal fn weight_of(word: u64) -> Int {
   claim 0 <= result <= full_weight
 
   ones = word.count_ones()
@@ -280,6 +238,10 @@ pub spec fn Layer.has_room(self) -> Bool {
 pub spec fn Layer.covers(self, other: Layer) -> Bool {
   @shape == other.shape and has_all_bits(@words, other.words)
 }
+
+internal spec fn shapes_of(layers: [any Bits]) -> [Shape] { layers.map(layer => layer.shape()) }
+
+internal spec fn bytes_of(shapes: [Shape]) -> Int { shapes.sum(shape => 8 * shape.word_count + 64) }
 
 // The weight of a layer that has the bits of both.
 internal spec fn Bits.weight_with(self, other: Layer) -> Int {

@@ -3,12 +3,11 @@
 part merging
 
 import bytes { Bytes }
+import ./draft { Draft }
 import ./errors { LayerErrors, Tally }
-import ./layer {
-  Bits, Draft, Layer, Shape, estimated_added_weight, includes, max_word_count, merged_weight,
-  overhead_bytes,
-}
+import ./layer { Layer, Shape, bytes_of, max_word_count, overhead_bytes, shapes_of }
 import ./plan { Growth, HashWidth, Settings, SettingsError }
+import ./twins { are_distinct, best_twin, is_harmless_weight, twins_to_combine }
 
 pub type Answer = definitely_new | probably_seen
 
