@@ -75,31 +75,53 @@ pub fn Stack.merge(edit self, other: Stack, width: HashWidth) fails MergeError {
   }
 }
 
-// Makes `take_in`'s choices on drafts, since real layers can't be parted once they're combined. The
-// two have to be kept in step.
+// What a merge does next about a layer that's coming in.
+type Step =
+  | combine_with(Twin)
+  | keep_apart
+  // Two layers that are already there are combined, and then another step is chosen.
+  | make_room(Size, Size)
+
+// Both the merge and its trial take their steps from here. It's none if no room can be made.
+fn next_step(layers: [any Bits], incoming: Layer, spare_bytes: i128) -> Step? {
+  fits = incoming.shape.memory_bytes() <= spare_bytes
+  if best_twin(layers, incoming) is some(twin) and (twin.is_harmless or not fits) {
+    return :combine_with(twin)
+  }
+
+  if fits { return :keep_apart }
+  (kept, removed) = try twins_to_combine(layers)
+  :make_room(kept, removed)
+}
+
+// Tries the merge on drafts, since real layers can't be parted once they're combined.
 fn Stack.would_overfill(self, other: Stack) -> Bool {
   var drafts = @layers.map(layer => Draft(layer)), spare_bytes = i128(@spare_bytes())
   for layer in other.layers {
-    needed = layer.shape.memory_bytes()
-    if best_twin(drafts, layer) is some(twin) and (twin.is_harmless or needed > spare_bytes) {
-      if not twin.is_harmless { return true }
-      drafts[twin.index].merge(Draft(layer))
-      continue
-    }
-
-    while needed > spare_bytes {
+    loop {
       decreases drafts.size
 
-      (kept, removed) = twins_to_combine(drafts) else return true  // There's no room to be made.
-      draft = drafts.remove(removed)
-      heavier = max(drafts[kept].weight(), draft.weight())
-      drafts[kept].merge(draft)
-      if not is_harmless_weight(draft.shape(), drafts[kept].weight(), heavier) { return true }
-      spare_bytes += draft.shape().memory_bytes()
+      step = next_step(drafts, layer, spare_bytes) else return true
+      match step {
+        :combine_with(twin) => {
+          if not twin.is_harmless { return true }
+          drafts[twin.index].merge(Draft(layer))
+          break
+        }
+        :keep_apart => {
+          drafts.push(Draft(layer))
+          spare_bytes -= layer.shape.memory_bytes()
+          break
+        }
+        :make_room(kept, removed) => {
+          draft = drafts.remove(removed)
+          heavier = max(drafts[kept].weight(), draft.weight())
+          drafts[kept].merge(draft)
+          if not is_harmless_weight(draft.shape(), drafts[kept].weight(), heavier) { return true }
+          spare_bytes += draft.shape().memory_bytes()
+        }
+      }
     }
-
-    drafts.push(Draft(layer))
-    spare_bytes -= needed
   }
 
   false
@@ -138,31 +160,34 @@ fn Stack.take_in(edit self, layer: Layer, shapes: ProofOnly<List<Shape>>) {
     @keeps_to_shares() or not @can_double()
   }
 
-  needed = layer.shape.memory_bytes()
-  if best_twin(@layers, layer) is some(twin) and (twin.is_harmless or needed > @spare_bytes()) {
-    @layers[twin.index].merge(layer)
-    return
-  }
-
-  // Room is made before the copy, so that the ceiling holds during the merge too.
-  while needed > @spare_bytes() {
+  spec needed = layer.shape.memory_bytes()
+  loop {
     invariant @has_shapes_in(shapes) and @size_in_bytes() <= (old self).size_in_bytes()
-    invariant if side_by_side > @settings.max_bytes { not shapes_of(@layers).has(layer.shape) }
-    invariant identical(self, old self) or @is_short_of(needed)
+    invariant identical(self, old self)
+      or (side_by_side > @settings.max_bytes
+        and @is_short_of(needed)
+        and not shapes_of(@layers).has(layer.shape))
     decreases @layers.size
 
-    prove not are_distinct(shapes_of(@layers)) by {
-      distinct_shapes_take_least(shapes_of(@layers) + [layer.shape], shapes)
+    proof distinct_shapes_take_least(shapes_of(@layers) + [layer.shape], shapes)
+    step = next_step(@layers, layer, @spare_bytes()) else never
+    match step {
+      :combine_with(twin) => {
+        @layers[twin.index].merge(layer)
+        return
+      }
+      :keep_apart => {
+        push_exactly(edit @layers, layer)
+        return
+      }
+      // Room is made before the copy, so that the ceiling holds during the merge too.
+      :make_room(kept, removed) => @combine_twins(kept, removed)
     }
-
-    @combine_largest_twins()
   }
-
-  push_exactly(edit @layers, layer)
 }
 
-fn Stack.combine_largest_twins(edit self) {
-  proved require not are_distinct(shapes_of(@layers))
+fn Stack.combine_twins(edit self, kept: Size, removed: Size) {
+  proved require kept < removed < @layers.size and @layers[kept].shape == @layers[removed].shape
   claim @layers.size < old @layers.size
   claim @remembers(old self)
   claim identical(@settings, old @settings) and @size_in_bytes() <= (old self).size_in_bytes()
@@ -171,7 +196,6 @@ fn Stack.combine_largest_twins(edit self) {
     @size_in_bytes() + bytes_of([layer.shape]) == (old self).size_in_bytes()
   }
 
-  (kept, removed) = twins_to_combine(@layers) else never
   layer = @layers.remove(removed)
   @layers[kept].merge(layer)
   @layers.shrink_to_fit()

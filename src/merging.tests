@@ -60,28 +60,40 @@ test "while the target holds, a merge overfills no layer, or else changes nothin
   }
 }
 
-// Merges real layers in a copy, and returns none if the merge should be refused.
+// Merges real layers in a copy, and returns none if the merge should be refused. It decides for
+// itself when to combine them, so it mustn't call `next_step`, or anything that does.
 fn expected_merge(ours: Stack, theirs: Stack) -> Stack? {
   shapes = distinct_shapes(ours.layers, theirs.layers)
-  if shapes.sum(shape => shape.memory_bytes()) > ours.settings.max_bytes { return none }
+  if shapes.sum(shape => 8 * shape.word_count + 64) > ours.settings.max_bytes { return none }
 
   holds = ours.status(64) == :target_holds
   var stack = copy ours
   for layer in theirs.layers {
     // Room is made a step at a time, since a saturated twin can hide what the last step overfilled.
-    has_twin = stack.layers.any(it => it.shape == layer.shape)
-    while not has_twin and layer.shape.memory_bytes() > stack.spare_bytes() {
+    twin = best_twin(stack.layers, layer)
+    while twin is none and not stack.has_memory_for(layer) {
       before = copy stack.layers
-      stack.combine_largest_twins()
+      (kept, removed) = twins_to_combine(before) else panic("a layer of each shape fits")
+      stack.layers[kept].merge(before[removed])
+      _ = stack.layers.remove(removed)
       if holds and stack.was_overfilled(before) { return none }
     }
 
     sources = stack.layers + [layer]
-    stack.take_in(layer, proof_only(shapes))
+    if twin is some(chosen) and (chosen.is_harmless or not stack.has_memory_for(layer)) {
+      stack.layers[chosen.index].merge(layer)
+    } else {
+      stack.layers.push(layer)
+    }
+
     if holds and stack.was_overfilled(sources) { return none }
   }
 
   stack
+}
+
+fn Stack.has_memory_for(self, layer: Layer) -> Bool {
+  (@layers + [layer]).sum(it => 8 * it.shape.word_count + 64) <= @settings.max_bytes
 }
 
 fn try_merge(ours: Stack, theirs: Stack) -> Stack? {

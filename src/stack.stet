@@ -5,9 +5,9 @@ part merging
 import bytes { Bytes }
 import ./draft { Draft }
 import ./errors { LayerErrors, Tally }
-import ./layer { Layer, Shape, bytes_of, max_word_count, overhead_bytes, shapes_of }
+import ./layer { Bits, Layer, Shape, bytes_of, max_word_count, overhead_bytes, shapes_of }
 import ./plan { Growth, HashWidth, Settings, SettingsError }
-import ./twins { are_distinct, best_twin, is_harmless_weight, twins_to_combine }
+import ./twins { Twin, are_distinct, best_twin, is_harmless_weight, twins_to_combine }
 
 pub type Answer = definitely_new | probably_seen
 
