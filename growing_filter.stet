@@ -181,7 +181,7 @@ pub spec fn Filter.has_room(self) -> Bool { @stack.has_layer_with_room() }
 // Whether the estimate, and the sum of the layers' rates, both meet the target.
 pub spec fn Filter.is_within_target(self) -> Bool {
   target = @settings().error_target
-  @estimated_error_rate() <= target and @stack.error_rate(@width).at_most <= target
+  @estimated_error_rate() <= target and @stack.error_rate(@width).at_most() <= target
 }
 
 // Whether every layer is full, and there's no other to open under this ceiling.

@@ -47,17 +47,17 @@ pub type Forecast {
 pub fn Forecast.new(stack: Stack, width: HashWidth) -> Forecast {
   claim result.memory_bytes() == stack.memory_bytes()
 
+  errors = stack.error_rate(width)
   var forecast = Forecast {
     settings: stack.settings,
     width,
     growth: stack.growth(),
-    errors: Tally {},
+    errors: errors.tally,
     items: 0.0,
-    is_spent: not stack.error_rate(width).meets(stack.settings.error_target),
+    is_spent: not errors.meets(stack.settings.error_target),
   }
 
   for layer in stack.layers {
-    forecast.errors = forecast.errors.with_layer(LayerErrors.of_layer(layer, width))
     forecast.unevenness += unevenness(layer.shape, layer.pass_rate())
   }
 

@@ -4,7 +4,7 @@ part merging
 
 import bytes { Bytes }
 import ./draft { Draft }
-import ./errors { LayerErrors, Tally }
+import ./errors { ErrorRate }
 import ./layer { Bits, Layer, Shape, bytes_of, max_word_count, overhead_bytes, shapes_of }
 import ./plan { Growth, HashWidth, Settings, SettingsError }
 import ./twins { Twin, are_distinct, best_twin, is_harmless_weight, twins_to_combine }
@@ -194,32 +194,11 @@ pub fn Stack.memory_bytes(self) -> Int {
   Int(@layers.sum(layer => i128(layer.shape.memory_bytes())))
 }
 
-pub data ErrorRate {
-  // The rate if the layers' errors are independent. They nearly are, but a key makes related probes
-  // in every layer.
-  estimate: F64,
-  // The sum of the layers' rates, which the true one can't exceed however they're related. It also
-  // allows for chance in the count of equal hashes.
-  at_most: F64,
-}
-
-pub fn Stack.error_rate(self, width: HashWidth) -> ErrorRate {
-  var estimate = 0.0, tally = Tally {}
-  for layer in @layers {
-    errors = LayerErrors.of_layer(layer, width)
-    if width < 64 { estimate = min(estimate + errors.equal_hashes, 1.0) }
-    estimate += (1.0 - estimate) * errors.rate
-    tally = tally.with_layer(errors)
-  }
-
-  ErrorRate { estimate, at_most: tally.at_most() }
-}
-
-pub fn ErrorRate.meets(self, target: F64) -> Bool { @estimate <= target and @at_most <= target }
+pub fn Stack.error_rate(self, width: HashWidth) -> ErrorRate { ErrorRate.of(@layers, width) }
 
 pub fn Stack.status(self, width: HashWidth) -> Status {
   spec is_within_target = @error_rate(width).estimate <= @settings.error_target
-    and @error_rate(width).at_most <= @settings.error_target
+    and @error_rate(width).at_most() <= @settings.error_target
   claim if @has_layer_with_room() and is_within_target {
     result == :target_holds
   } else {

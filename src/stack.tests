@@ -17,13 +17,13 @@ fn with_ceiling(target: Target, max_bytes: Int) -> Stack {
 
 fn expect_errors_only_rise(edit stack: Stack, width: HashWidth, first: Int) {
   for n in first..first + 1500 {
-    before = stack.error_rate(width).at_most
+    before = stack.error_rate(width).at_most()
     was_at_ceiling = stack.status(width) == :ceiling_reached
     _ = stack.add(key_of(n))
 
     // So `at_most` alone decides whether the errors are within the target.
-    ErrorRate { estimate, at_most } = stack.error_rate(width)
-    expect before <= at_most and estimate <= at_most
+    errors = stack.error_rate(width)
+    expect before <= errors.at_most() and errors.estimate <= errors.at_most()
     if was_at_ceiling { expect stack.status(width) == :ceiling_reached }
   }
 }
