@@ -1,30 +1,16 @@
 // Forecasts how many more items a filter can take, by filling its layers on paper in the order that
 // `add` would, until the ceiling or the target ends it.
+//
+// The figures that were fitted to trials are all in allowances.stet and crowding.stet. The rest of
+// the forecast is derived from how probes fall.
 
-import ./crowding { crowding, unevenness }
+import ./allowances { allow_for_chance, allow_for_sparseness, count_variance }
+import ./crowding { unevenness }
 import ./errors { LayerErrors, Tally }
-import ./layer { Layer, Shape, full_weight, max_probe_weight }
-import ./load { load_at, pass_rate_at }
+import ./load { pass_rate_at }
+import ./open_layer { OpenLayer }
 import ./plan { Growth, HashWidth, Settings }
 import ./stack { Stack }
-
-// A forecast is lowered by so many standard deviations, for chance. That's taken to be the square
-// root of the items over the probes that each makes, which is about twice what a full layer shows.
-const allowed_deviations = 4.0
-
-// A small count has a long tail, so it's lowered by a few items too.
-const allowed_items = 4.0
-
-// It's also lowered by this share, for what the formulas leave out.
-const allowed_bias = 0.003
-
-// A layer that's full before this load owes most of its weight to a few words, so its count is far
-// less sure. That's only a small cut, at a target of about a half or more.
-const sparse_load = 4.0
-
-// A layer's last item can add as much as its own probes and so many more usually do. It adds more
-// about once in a million.
-const allowed_probes = 6.0
 
 // Enough to find a layer's last item, however large it is.
 const halvings = 44
@@ -36,7 +22,7 @@ pub type Forecast {
   growth: Growth,
   errors: Tally,
   // The sum of the squares of what an unlucky last item would add to each layer's errors.
-  bad_luck: F64 = 0.0,
+  squared_overshoots: F64 = 0.0,
   unevenness: F64 = 0.0,
   items: F64,
   item_variance: F64 = 0.0,
@@ -65,7 +51,8 @@ pub fn Forecast.new(stack: Stack, width: HashWidth) -> Forecast {
     if forecast.is_spent or layer.is_full() { continue }
     forecast.errors = forecast.errors.without_layer(LayerErrors.of_layer(layer, width))
     forecast.unevenness -= unevenness(layer.shape, layer.pass_rate())
-    forecast.fill(Start(layer.shape, forecast.unevenness, layer.pass_rate(), layer.added_keys()))
+    open = OpenLayer(layer.shape, forecast.unevenness, layer.pass_rate(), layer.added_keys())
+    forecast.fill(open)
   }
 
   forecast
@@ -76,8 +63,7 @@ pub fn Forecast.room_under(self, max_bytes: Int) -> Int {
   require max_bytes >= @memory_bytes()
 
   grown = @grown_to(max_bytes)
-  chance = allowed_deviations * grown.item_variance.sqrt() + allowed_items
-  (grown.items * (1.0 - allowed_bias) - chance).to_int_clamped(0)
+  allow_for_chance(grown.items, grown.item_variance)
 }
 
 // The lowest ceiling with room for so many items, or none if there isn't one.
@@ -115,82 +101,52 @@ fn Forecast.grown_to(self, max_bytes: Int) -> Forecast {
 
     shape = settings.next_shape(grown.growth) else break
     grown.growth = grown.growth.with_layer(shape)
-    grown.fill(Start(shape, grown.unevenness))
+    grown.fill(OpenLayer(shape, grown.unevenness))
   }
 
   grown
 }
 
-// A layer as it is before it's filled.
-data Start { shape: Shape, others_unevenness: F64, load: F64, keys: F64, last_item_margin: F64 }
-
-fn Start.new(shape: Shape, others_unevenness: F64, pass_rate: F64 = 0.0, keys: F64 = 0.0) -> Start {
-  // What a probe usually adds to the pass rate once the layer is full.
-  probe_rise = (pass_rate_at(load_at(limit(shape)) + 1.0) - limit(shape)) / F64(shape.word_count)
-  last_item_margin = probe_rise * (F64(shape.probe_count) + allowed_probes)
-  Start { shape, others_unevenness, load: load_at(pass_rate), keys, last_item_margin }
-}
-
-// Adds the items that a layer takes, its errors and its unevenness, which mustn't be counted yet.
-fn Forecast.fill(edit self, start: Start) {
-  probes = F64(start.shape.probe_count)
-  full_load = load_at(full_pass_rate(start.shape))
-
-  // On average, the last item takes it half an item past being full.
-  var end = max(full_load, start.load) + probes / F64(start.shape.word_count) / 2.0
-
-  if not @with_errors(start, end).keeps_target() {
+// Fills a layer until it's full or the target is spent. It mustn't have been counted yet.
+fn Forecast.fill(edit self, layer: OpenLayer) {
+  var load = layer.final_load()
+  if not @keeps_target_at(layer, load) {
     @is_spent = true
-    var over = end
-    end = start.load
-    for _ in 0..halvings {
-      middle = (end + over) / 2.0
-      if @with_errors(start, middle).keeps_target() { end = middle } else { over = middle }
-    }
+    load = @highest_load_within_target(layer)
   }
 
-  likely = start.new_items_until(end)
-  extra_deviations = 3.0 * max(sparse_load - full_load, 0.0)
-  items = max(likely - extra_deviations * (likely / probes).sqrt(), 0.0)
+  @count_errors(layer, load)
+  @count_items(layer, load)
+  @unevenness += unevenness(layer.shape, pass_rate_at(load))
+}
 
-  self = @with_errors(start, end)
+fn Forecast.highest_load_within_target(self, layer: OpenLayer) -> F64 {
+  var within = layer.load, over = layer.final_load()
+  for _ in 0..halvings {
+    middle = (within + over) / 2.0
+    if @keeps_target_at(layer, middle) { within = middle } else { over = middle }
+  }
+
+  within
+}
+
+// An overshoot is a few percent of a small layer's errors. The layers won't all be unlucky at once,
+// so theirs add up as standard deviations do.
+fn Forecast.keeps_target_at(self, layer: OpenLayer, load: F64) -> Bool {
+  var filled = self
+  filled.count_errors(layer, load)
+  filled.errors.at_most() + filled.squared_overshoots.sqrt() <= @settings.error_target
+}
+
+fn Forecast.count_errors(edit self, layer: OpenLayer, load: F64) {
+  overshoot = layer.overshoot_at(load)
+  @errors = @errors.with_layer(layer.errors_at(load, @width))
+  @squared_overshoots += overshoot * overshoot
+}
+
+fn Forecast.count_items(edit self, layer: OpenLayer, load: F64) {
+  probes = F64(layer.shape.probe_count)
+  items = allow_for_sparseness(layer.new_items_until(load), probes, layer.full_load)
   @items += items
-  @item_variance += items / probes
-  @unevenness += unevenness(start.shape, pass_rate_at(end))
+  @item_variance += count_variance(items, probes)
 }
-
-fn Forecast.keeps_target(self) -> Bool {
-  @errors.at_most() + @bad_luck.sqrt() <= @settings.error_target
-}
-
-// Chance decides how far a layer's last item takes it. That's a few percent of a small layer's
-// errors, but the layers won't all be unlucky at once.
-fn Forecast.with_errors(self, start: Start, load: F64) -> Forecast {
-  Start { shape, keys, last_item_margin, .. } = start
-  pass_rate = pass_rate_at(load)
-  errors = LayerErrors.of(shape, pass_rate, keys + start.keys_until(load), @width)
-  excess = shape.error_rate(pass_rate + last_item_margin) - shape.error_rate(pass_rate)
-  Forecast { ..self, errors: @errors.with_layer(errors), bad_luck: @bad_luck + excess * excess }
-}
-
-fn limit(shape: Shape) -> F64 { F64(shape.mean_weight_limit) / F64(full_weight) }
-
-// A layer is full once it has less left than the most that one item can add.
-fn full_pass_rate(shape: Shape) -> F64 {
-  most_added = F64(shape.probe_count) * F64(max_probe_weight) / F64(full_weight)
-  limit(shape) - most_added / F64(shape.word_count)
-}
-
-fn Start.keys_until(self, load: F64) -> F64 {
-  crowded = crowding(@others_unevenness, @shape, pass_rate_at(@load), pass_rate_at(load))
-  (load - @load) * F64(@shape.word_count) / F64(@shape.probe_count) / crowded
-}
-
-// Some of those keys pass the layer on the way, and so aren't reported as new. Simpson's rule gives
-// the share that do.
-fn Start.new_items_until(self, load: F64) -> F64 {
-  passing = @rate_at(@load) + 4.0 * @rate_at((@load + load) / 2.0) + @rate_at(load)
-  @keys_until(load) * (1.0 - passing / 6.0)
-}
-
-fn Start.rate_at(self, load: F64) -> F64 { @shape.error_rate(pass_rate_at(load)) }
