@@ -121,7 +121,7 @@ pub fn Filter.status(self) -> Status {
   claim if @has_room() and @is_within_target() {
     result == :target_holds
   } else {
-    (result == :ceiling_reached) == @stack.needs_higher_ceiling(@is_within_target())
+    (result == :ceiling_reached) == @stack.should_blame_ceiling(@is_within_target())
   }
 
   claim if result != :ceiling_reached { (result == :target_holds) == @is_within_target() }
@@ -175,7 +175,7 @@ fn Filter.of(hasher: Hasher<Item>, width: HashWidth, take stack: Stack) -> Filte
 // Mixing lets a hash with patterns in it, such as a row number, work as well as any other.
 fn Filter.key_of(self, item: Item) -> u64 { splitmix.mix(@hash(item)) }
 
-// Whether some layer can take another item and keep to its share of the target.
+// Whether some layer can take another item without being overfilled.
 pub spec fn Filter.has_room(self) -> Bool { @stack.has_layer_with_room() }
 
 // Whether the estimate, and the sum of the layers' rates, both meet the target.
@@ -185,7 +185,7 @@ pub spec fn Filter.is_within_target(self) -> Bool {
 }
 
 // Whether every layer is full, and there's no other to open under this ceiling.
-pub spec fn Filter.is_full_for_good(self) -> Bool { @stack.is_at_ceiling() }
+pub spec fn Filter.is_full_for_good(self) -> Bool { @stack.is_full_for_good() }
 
-// Whether it has a smaller layer in place of one that would have been over 1 TiB.
+// Whether it has a layer that was cut to fit the ceiling, and would have been over 1 TiB whole.
 pub spec fn Filter.has_cut_last_level(self) -> Bool { @stack.has_cut_last_level() }

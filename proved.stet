@@ -130,8 +130,9 @@ pub fn add_answers_as_check_does(edit filter: Filter<Int>, item: Int) -> Bool {
 // A filter that gave up early, or never grew, would drop rows that the user had the memory to keep.
 // This is about every filter, whatever it has been through.
 //
-// That includes a restored one that's nothing but 63/64 of its last level. It skips the rest and
-// has no next level, so with such a cut the claim would be false above 1,008 GiB.
+// That includes a restored one that's nothing but 63/64 of its last level, which is one of over
+// 1 TiB. It skips the rest and has no next level, so with such a cut the claim would be false above
+// 63/64 of 1 TiB. That's 63 << 34 bytes, or 1,008 GiB.
 pub fn the_ceiling_is_never_reached_early(filter: Filter<Int>) -> Bool {
   spec most_bytes = if filter.has_cut_last_level() { 63 << 34 } else { 1 << 40 }
   claim if result {
@@ -212,6 +213,7 @@ pub fn merging_with_room_to_spare(edit filter: Filter<Int>, other: Filter<Int>) 
   spec both = (old filter).memory_bytes() + other.memory_bytes()
   claim if not is_alike { fails } else if both <= settings.max_bytes { succeeds }
 
+  // The limits are those of the_ceiling_is_never_reached_early: 1,008 GiB, or else 1 TiB.
   spec is_cut = (old filter).has_cut_last_level() or other.has_cut_last_level()
   spec most_bytes = if is_cut { 63 << 34 } else { 1 << 40 }
   claim if 3 * both <= settings.max_bytes and both <= most_bytes {

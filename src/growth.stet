@@ -5,14 +5,14 @@ part of stack
 // Returns the layer that a new item should go in, and opens it if need be.
 fn Stack.make_room(edit self) -> Size {
   claim result < @layers.size
-  claim @layers[result].has_room() == not (old self).is_at_ceiling()
-  claim if (old self).is_at_ceiling() { (old self).has_used_ceiling() }
+  claim @layers[result].has_room() == not (old self).is_full_for_good()
+  claim if (old self).is_full_for_good() { (old self).is_near_memory_limit() }
   claim if not (old self).has_layer_with_room() and (old self).can_grow() {
     result == old @layers.size
       and @layers.size == result + 1
       and identical(@layers[..result], old @layers)
       and (old self).doubles_or_fills(@layers[result].shape)
-      and @layers[result].keeps_to_share()
+      and not @layers[result].counts_as_overfilled()
   } else {
     identical(self, old self)
   }
@@ -36,7 +36,7 @@ fn Stack.layer_with_room(self) -> Int? { @layers.find_last_where(layer => not la
 // Returns none if the ceiling is used up.
 fn Stack.next_shape(self) -> Shape? {
   claim (result is not none) == @can_grow()
-  claim if result is none { @has_used_ceiling() }
+  claim if result is none { @is_near_memory_limit() }
   claim if @has_whole_layers() and @can_double() { result is not none }
   claim if result is some(shape) {
     @settings.allows(shape)

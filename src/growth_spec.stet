@@ -3,7 +3,8 @@
 
 part of stack
 
-pub spec fn Stack.is_at_ceiling(self) -> Bool { not @has_layer_with_room() and not @can_grow() }
+// Whether the next new item would have to go in a full layer, until the ceiling is raised.
+pub spec fn Stack.is_full_for_good(self) -> Bool { not @has_layer_with_room() and not @can_grow() }
 
 pub spec fn Stack.can_grow(self) -> Bool {
   shapes = shapes_of(@layers)
@@ -11,22 +12,31 @@ pub spec fn Stack.can_grow(self) -> Bool {
   @settings.can_grow(level, words_at(shapes, level), bytes_of(shapes))
 }
 
-// Whether all but the ceiling's last bit is used, and over a third of it. Or else the filter may
-// need a layer of over 2 TiB. It's then over 1 TiB, or within a 64th of that if its last level was
-// cut.
-pub spec fn Stack.has_used_ceiling(self) -> Bool {
+// Whether its memory alone is reason enough to stop growing, however full its layers are.
+pub spec fn Stack.is_near_memory_limit(self) -> Bool {
+  @is_down_to_last_bit() or @may_need_too_large_a_layer()
+}
+
+// A ceiling's last bit is 1% of it, or 4,096 bytes if that's more. That could be most of a tiny
+// ceiling, so over a third has to be used too.
+spec fn Stack.is_down_to_last_bit(self) -> Bool {
   spare = @settings.max_bytes - @size_in_bytes()
-  is_last_bit = spare <= 4096 or 100 * spare <= @settings.max_bytes
-  (is_last_bit and 3 * @size_in_bytes() > @settings.max_bytes)
-    or @size_in_bytes() > 1 << 40
-    or (@size_in_bytes() > 63 << 34 and @has_cut_last_level())
+  (spare <= 4096 or 100 * spare <= @settings.max_bytes)
+    and 3 * @size_in_bytes() > @settings.max_bytes
+}
+
+// No layer is over 2 TiB, so a level of over 1 TiB is the last. If that level was cut, up to a 64th
+// of it may be skipped, and so growth can end from 63/64 of 1 TiB, which is 63 << 34 or 1,008 GiB.
+spec fn Stack.may_need_too_large_a_layer(self) -> Bool {
+  @size_in_bytes() > 1 << 40 or (@size_in_bytes() > 63 << 34 and @has_cut_last_level())
 }
 
 pub spec fn Stack.has_cut_last_level(self) -> Bool {
   any layer in @layers { is_cut_from_last_level(layer.shape, @settings) }
 }
 
-// Whether it's a piece of a layer that would have had over 1 TiB of bits, and so can't be doubled.
+// Whether it's a piece of a layer that would have had over 1 TiB of bits, or 1 << 37 words, and so
+// can't be doubled.
 spec fn is_cut_from_last_level(shape: Shape, settings: Settings) -> Bool {
   settings.shape(shape.level) is some(whole) and whole.word_count > max(1 << 37, shape.word_count)
 }
@@ -47,7 +57,8 @@ pub spec fn Stack.has_layer_with_room(self) -> Bool {
   any layer in @layers { layer.has_room() }
 }
 
-// Whether a layer with twice the words of any that it has would fit, and be no more than 2 TiB.
+// Whether a layer with twice the words of any that it has would fit, and be no more than 2 TiB,
+// or 1 << 38 words.
 pub spec fn Stack.can_double(self) -> Bool {
   every layer in @layers {
     2 * layer.shape.word_count <= 1 << 38

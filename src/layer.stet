@@ -114,7 +114,7 @@ pub fn Layer.has(self, key: u64) -> Bool {
 
 pub fn Layer.add(edit self, key: u64) {
   claim @records(key) and @covers(old self) and @weight >= old @weight
-  claim if (old self).has_room() { @keeps_to_share() }
+  claim if (old self).has_room() { not @counts_as_overfilled() }
 
   for number in 0..Int(@shape.probe_count) {
     invariant every done in 0..number { passes(@words, key, done) }
@@ -165,15 +165,16 @@ pub Layer is Bits {
   fn word(self, index: Size) -> u64 { @words[index] }
 }
 
-// Whether one more item could take the layer past its share of the error target.
+// Whether one more item could overfill it.
 pub fn Layer.is_full(self) -> Bool {
   claim result == not @has_room()
 
   @weight + Int(@shape.probe_count) * max_probe_weight > @shape.weight_limit()
 }
 
-pub fn Layer.is_overfull(self) -> Bool {
-  claim result == not @keeps_to_share()
+// Whether it's past its share of the error target.
+pub fn Layer.is_overfilled(self) -> Bool {
+  claim result == @counts_as_overfilled()
 
   @weight > @shape.weight_limit()
 }
@@ -223,12 +224,13 @@ pub spec fn Layer.records(self, key: u64) -> Bool {
   every number in 0..Int(@shape.probe_count) { passes(@words, key, number) }
 }
 
-pub spec fn Layer.keeps_to_share(self) -> Bool {
-  @weight <= @shape.word_count * @shape.mean_weight_limit
+// What `is_overfilled` has to answer, in the claims' own arithmetic.
+pub spec fn Layer.counts_as_overfilled(self) -> Bool {
+  @weight > @shape.word_count * @shape.mean_weight_limit
 }
 
-// Whether it would keep to its share even if each of an item's probes took a word from 60 bits
-// to 64.
+// Whether an item would leave it short of overfilled, even if each of its probes took a word from
+// 60 bits to 64.
 pub spec fn Layer.has_room(self) -> Bool {
   most_added = @shape.probe_count * (Int(64).power(4) - Int(60).power(4))
   @weight + most_added <= @shape.word_count * @shape.mean_weight_limit

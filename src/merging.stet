@@ -2,8 +2,8 @@
 //
 // Combining the bits of two full layers would multiply their errors many times over, while keeping
 // them side by side only adds them up. So twins, which are layers of the same shape, are combined
-// only if the result keeps to its share of the target, or if the ceiling leaves no choice. A filter
-// whose target holds refuses the merge rather than do that.
+// only if that overfills nothing, or if the ceiling leaves no choice. A filter whose target holds
+// refuses the merge rather than overfill a layer.
 
 part of stack
 
@@ -35,14 +35,11 @@ pub fn Stack.merge(edit self, other: Stack, width: HashWidth) fails MergeError {
     (old self).has_cut_last_level() or other.has_cut_last_level()
   }
 
-  // Only the ceiling can push a layer past its share of the error target.
-  claim if has_room_for_both and (old self).keeps_to_shares() and other.keeps_to_shares() {
-    @keeps_to_shares()
-  }
-
-  // If it does, no other layer fits, and so the status names the ceiling once the target is lost.
-  claim if (old self).keeps_to_shares() and other.keeps_to_shares() {
-    @keeps_to_shares() or not @can_double()
+  // Only the ceiling can overfill a layer. If it does, no other layer fits, and so the status names
+  // the ceiling once the target is lost.
+  spec was_overfilled = (old self).has_overfilled_layer() or other.has_overfilled_layer()
+  claim if @has_overfilled_layer() and not was_overfilled {
+    not has_room_for_both and not @can_double()
   }
 
   if other.hash_name != @hash_name { fail :different_hash }
@@ -149,15 +146,13 @@ fn Stack.take_in(edit self, layer: Layer, shapes: ProofOnly<List<Shape>>) {
 
   spec side_by_side = (old self).size_in_bytes() + bytes_of([layer.shape])
   claim @size_in_bytes() <= side_by_side
-  claim if side_by_side <= @settings.max_bytes
-      and (old self).keeps_to_shares()
-      and layer.keeps_to_share() {
-    @keeps_to_shares()
-  }
 
-  claim if layer.keeps_to_share()
-      and ((old self).keeps_to_shares() or not (old self).can_double()) {
-    @keeps_to_shares() or not @can_double()
+  claim if @has_overfilled_layer() and not layer.counts_as_overfilled() {
+    if (old self).has_overfilled_layer() {
+      (old self).can_double() or not @can_double()
+    } else {
+      side_by_side > @settings.max_bytes and not @can_double()
+    }
   }
 
   spec needed = layer.shape.memory_bytes()

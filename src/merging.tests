@@ -41,10 +41,10 @@ fn random_pair(edit rng: random.Rng) -> (Stack, Stack) {
   (ours, theirs)
 }
 
-// Whether it has a layer that's past its share, and isn't just one of those that were merged.
+// Whether it has an overfilled layer that isn't just one of those that were merged.
 fn Stack.was_overfilled(self, sources: [Layer]) -> Bool {
   @layers.any(layer => {
-    layer.is_overfull() and @layers.count(it => it == layer) > sources.count(it => it == layer)
+    layer.is_overfilled() and @layers.count(it => it == layer) > sources.count(it => it == layer)
   })
 }
 

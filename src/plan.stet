@@ -225,6 +225,8 @@ fn probes_for(error_share: F64, most: u8) -> u8 {
 // level, or else the next level, if it fits or more than the ceiling's last bit is left.
 pub spec fn Settings.can_grow(self, level: Size, level_words: Int, memory_bytes: Int) -> Bool {
   whole = @shape(level) else return false
+
+  // No layer is cut to under 4,096 bytes, which is 504 words beside its record's 64 bytes.
   rest = whole.word_count - level_words
   wanted = if rest >= 504 and rest >= whole.word_count / 64 { rest } else { 2 * whole.word_count }
   spare = @max_bytes - memory_bytes

@@ -35,7 +35,7 @@ pub fn Stack.new(hash_name: Str, settings: Settings) -> Stack fails SettingsErro
   claim succeeds == (settings.first_shape() succeeds)
   claim if succeeds {
     identical(result.settings, settings)
-      and result.keeps_to_shares()
+      and not result.has_overfilled_layer()
       and result.has_layer_with_room()
   }
 
@@ -70,16 +70,17 @@ pub fn Stack.add(edit self, key: u64) -> Answer {
   claim @records(key) and @remembers(old self)
   claim identical(@settings, old @settings)
 
-  // Only the ceiling can push a layer past its share of the error target.
-  claim if (old self).keeps_to_shares() and not (old self).is_at_ceiling() { @keeps_to_shares() }
-
-  // Adding never undoes that.
-  claim if (old self).is_at_ceiling() { @is_at_ceiling() }
-  claim if not (old self).keeps_to_shares() { not @keeps_to_shares() }
-  claim if not (old self).can_double() { not @can_double() }
+  // Only the ceiling can overfill a layer.
+  spec was_overfilled = (old self).has_overfilled_layer()
+  claim if @has_overfilled_layer() { was_overfilled or (old self).is_full_for_good() }
 
   // However it decides to grow, it overfills no layer while more than the last bit is left.
-  claim if (old self).keeps_to_shares() and not @keeps_to_shares() { (old self).has_used_ceiling() }
+  claim if @has_overfilled_layer() { was_overfilled or (old self).is_near_memory_limit() }
+
+  // Adding never undoes a reason to report the ceiling.
+  claim if (old self).is_full_for_good() { @is_full_for_good() }
+  claim if was_overfilled { @has_overfilled_layer() }
+  claim if not (old self).can_double() { not @can_double() }
 
   // It grows exactly when a new item finds every layer full, and there's another to open.
   spec grows =
@@ -123,8 +124,8 @@ pub spec fn Stack.remembers(self, other: Stack) -> Bool {
   }
 }
 
-pub spec fn Stack.keeps_to_shares(self) -> Bool {
-  every layer in @layers { layer.keeps_to_share() }
+pub spec fn Stack.has_overfilled_layer(self) -> Bool {
+  any layer in @layers { layer.counts_as_overfilled() }
 }
 
 pub spec fn Stack.size_in_bytes(self) -> Int {

@@ -71,7 +71,7 @@ test "adding doesn't clear the ceiling by opening a cut layer, or by filling it"
   width = each(16, 32, 64)
   var stack = with_ceiling(target, 12_000), n = 0
   while stack.error_rate(64).estimate <= stack.settings.error_target
-      or not stack.layers.any(layer => layer.is_overfull()) {
+      or not stack.layers.any(layer => layer.is_overfilled()) {
     _ = stack.add(key_of(n))
     n += 1
   }

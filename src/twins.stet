@@ -156,7 +156,7 @@ fn includes(bits: any Bits, other: any Bits) -> Bool {
   true
 }
 
-// Whether it's a twin, and is only called harmless if it would leave no new layer past its share.
+// Whether it's a twin, and is only called harmless if it would overfill no new layer.
 spec fn is_sound(twin: Twin, layers: [any Bits], incoming: Layer) -> Bool {
   layer = layers.get(twin.index) else return false
   if layer.shape() != incoming.shape { return false }
