@@ -34,7 +34,11 @@ pub fn a_new_filter_is_as_asked(hasher: Hasher<Int>, settings: Settings) -> Filt
   Filter.new(hasher, settings)
 }
 
-pub fn the_settings_never_change(edit filter: Filter<Int>, item: Int, other: Filter<Int>) {
+pub fn adding_and_merging_keep_the_settings_and_hasher(
+  edit filter: Filter<Int>,
+  item: Int,
+  other: Filter<Int>,
+) {
   claim identical(filter.settings(), (old filter).settings())
   claim identical(filter.hasher(), (old filter).hasher())
 
@@ -185,8 +189,7 @@ pub fn a_restored_filter_has_the_given_hasher(hasher: Hasher<Int>, saved: [u8]) 
   Filter.restore(hasher, saved)
 }
 
-pub fn merging_another_hash_is_refused(edit filter: Filter<Int>, other: Filter<Int>) {
-  claim if other.hasher().sample_hash != (old filter).hasher().sample_hash { fails }
+pub fn a_refused_merge_changes_nothing(edit filter: Filter<Int>, other: Filter<Int>) {
   claim if fails { identical(filter, old filter) }
 
   filter.merge(other)
@@ -196,11 +199,11 @@ pub fn merging_loses_nothing(edit filter: Filter<Int>, other: Filter<Int>, item:
   proved require identical(filter.hasher(), other.hasher())
   claim if (old filter).check(item) == :probably_seen { filter.check(item) == :probably_seen }
   claim if succeeds and other.check(item) == :probably_seen { filter.check(item) == :probably_seen }
-  claim if fails { identical(filter, old filter) }
 
   filter.merge(other)
 }
 
+// Filters with other hashers or settings are refused, and the rest merge whenever both fit.
 pub fn merging_with_room_to_spare(edit filter: Filter<Int>, other: Filter<Int>) {
   spec settings = (old filter).settings()
   spec ours = (old filter).hasher()

@@ -9,17 +9,18 @@ import crc
 import ./plan { SettingsError }
 import ./stack { Stack }
 
-// The digit has to change if this layout, the bits that a key sets, or the shapes that settings
-// give, ever do.
-const tag = "GMF2"
+// A new tag is needed if this layout, the bits that a key sets, or the shapes that settings give,
+// ever change.
+const whole_layers_tag = "GMF2"
 
 // The same layout, for a filter with a cut layer, which earlier versions would take for damaged. It
 // skips 3, since one flipped bit would turn either of the other tags into that.
-const cut_tag = "GMF4"
+const cut_layer_tag = "GMF4"
 
-// Filters with this tag were saved with no sample's hash.
-const first_tag = "GMF1"
+// The first version saved no sample's hash. Its files are still read.
+const no_sample_tag = "GMF1"
 
+const tag_size = 4
 const sample_hash_size = 8
 const checksum_size = 4
 
@@ -39,7 +40,8 @@ RestoreError is Shown {
 }
 
 pub fn save(stack: Stack, sample_hash: u64) -> List<u8> {
-  var saved = if stack.has_cut_layer() { copy cut_tag.bytes } else { copy tag.bytes }
+  tag = if stack.has_cut_layer() { cut_layer_tag } else { whole_layers_tag }
+  var saved = copy tag.bytes
   saved.put_le64(sample_hash)
   bytes.encode_to(stack, edit saved)
   saved.put_le32(crc.crc32c(0, saved))
@@ -47,15 +49,15 @@ pub fn save(stack: Stack, sample_hash: u64) -> List<u8> {
 }
 
 pub fn restore(saved: [u8], hash_name: Str, sample_hash: u64) -> Stack fails RestoreError {
-  has_sample = saved.starts_with(tag) or saved.starts_with(cut_tag)
-  if not has_sample and not saved.starts_with(first_tag) { fail :unknown_format }
+  has_sample = saved.starts_with(whole_layers_tag) or saved.starts_with(cut_layer_tag)
+  if not has_sample and not saved.starts_with(no_sample_tag) { fail :unknown_format }
 
-  start = if has_sample { tag.size + sample_hash_size } else { first_tag.size }
+  start = if has_sample { tag_size + sample_hash_size } else { tag_size }
   end = saved.size - checksum_size
   if end < start or saved.le32(end) != crc.crc32c(0, saved[..end]) { fail :damaged }
 
   stack = bytes.try_decode<Stack>(saved[start..end]) else fail :damaged
-  if stack.hash_name != hash_name or (has_sample and saved.le64(tag.size) != sample_hash) {
+  if stack.hash_name != hash_name or (has_sample and saved.le64(tag_size) != sample_hash) {
     fail :saved_with_other_hash(stack.hash_name)
   }
 
