@@ -1,27 +1,31 @@
 import ./layer { Layer, Shape }
 
-const usual = Settings { error_target: 0.01, max_bytes: 1 << 20 }
+const one_percent = Settings { error_target: 0.01, max_bytes: 1 << 20 }
 
 test "a target that isn't a chance, or that no hash could meet, is refused" {
   error_target = each(0.0, -0.1, 1.0, 5.0, 1e-20, F64.nan(), F64.infinity())
-  expect Settings { ..usual, error_target }.first_shape() fails :bad_error_target
+  expect Settings { ..one_percent, error_target }.first_shape() fails :bad_error_target
 }
 
 test "counts below 1 are refused" {
   count = each(0, -1, Int.min_value())
-  expect Settings { ..usual, initial_capacity: count }.first_shape() fails :bad_initial_capacity
-  expect Settings { ..usual, shards: count }.first_shape() fails :bad_shards
+  expect Settings {
+    ..one_percent,
+    initial_capacity: count,
+  }.first_shape() fails :bad_initial_capacity
+
+  expect Settings { ..one_percent, shards: count }.first_shape() fails :bad_shards
 }
 
 test "the first layer has to fit under the ceiling" {
-  needed = usual.first_shape().memory_bytes()
-  expect Settings { ..usual, max_bytes: needed }.first_shape() == usual.first_shape()
+  needed = one_percent.first_shape().memory_bytes()
+  expect Settings { ..one_percent, max_bytes: needed }.first_shape() == one_percent.first_shape()
   expect Settings {
-    ..usual,
+    ..one_percent,
     max_bytes: each(needed - 1, 0, -1),
   }.first_shape() fails :ceiling_too_low
 
-  huge = Settings { ..usual, initial_capacity: Int.max_value(), max_bytes: Int.max_value() }
+  huge = Settings { ..one_percent, initial_capacity: Int.max_value(), max_bytes: Int.max_value() }
   expect huge.first_shape() fails :ceiling_too_low
 }
 
@@ -51,7 +55,12 @@ test "each layer is larger and stricter, and all those of all the shards meet th
 }
 
 test "even the smallest layers have room for an item" {
-  settings = Settings { ..usual, error_target: F64(1).ldexp(-each(1..=64)), initial_capacity: 1 }
+  settings = Settings {
+    ..one_percent,
+    error_target: F64(1).ldexp(-each(1..=64)),
+    initial_capacity: 1,
+  }
+
   for level in 0..3 {
     expect settings.shape(level) is some(shape) and not Layer(shape).is_full()
   }
@@ -94,7 +103,7 @@ test "any settings give the first version's shapes" (
   shards: Positive,
 ) {
   error_target = (1.0 + F64(fraction).ldexp(-32)).ldexp(-halvings)
-  expect_first_version_shapes(Settings { ..usual, error_target, initial_capacity, shards })
+  expect_first_version_shapes(Settings { ..one_percent, error_target, initial_capacity, shards })
 }
 
 // These are the nearest to the ranges that `shape` holds its numbers to.
@@ -103,14 +112,19 @@ test "the smallest layers have the first version's shapes, at each step in their
     for nudge in [1.0, 1.0 + F64.epsilon(), 1.0 / 0.875, 1.99] {
       for shards in [1, 2, Int.max_value()] {
         error_target = nudge.ldexp(-halvings)
-        expect_first_version_shapes(Settings { ..usual, error_target, initial_capacity: 1, shards })
+        expect_first_version_shapes(Settings {
+          ..one_percent,
+          error_target,
+          initial_capacity: 1,
+          shards,
+        })
       }
     }
   }
 }
 
 test "a layer whose weight wouldn't fit in an Int is refused" {
-  huge = Settings { ..usual, initial_capacity: 1 << 46, max_bytes: Int.max_value() }
+  huge = Settings { ..one_percent, initial_capacity: 1 << 46, max_bytes: Int.max_value() }
   expect huge.first_shape() fails :ceiling_too_low
 }
 
@@ -224,7 +238,7 @@ fn expect_no_ceiling_at_a_third(settings: Settings, shapes: [Shape]) {
 // Settings whose layer at this level has about so many bytes. Their first has 3 probes.
 fn with_level_of(level: Size, bytes: Int) -> Settings {
   initial_capacity = max((((bytes / 8) >> level).ceil_div(3) - 4) * 10, 1)
-  Settings { ..usual, max_bytes: Int.max_value(), initial_capacity }
+  Settings { ..one_percent, max_bytes: Int.max_value(), initial_capacity }
 }
 
 // The nearer a last level is to 1 TiB, the sooner its rest could be skipped.

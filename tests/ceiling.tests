@@ -1,15 +1,11 @@
 // What the status says of a filter that has an overfilled layer, and no room to open another.
 import growing_filter { Filter, Settings }
-import ./helpers { add_rows, of_members, squeeze_in, usual }
-
-fn under(max_bytes: Int, shards: Int = usual.shards) -> Filter<Int> {
-  of_members(Settings { ..usual, max_bytes, shards })
-}
+import ./fixtures { add_rows, member_sample }
+import ./helpers { of_members, squeeze_in, usual, usual_under }
 
 fn with_doubled_ceiling(rows: Int) -> Filter<Int> {
-  var small = under(1_000_000), large = under(2_100_000)
-  add_rows(edit small, 0, rows)
-  large.merge(small)
+  var large = of_members(usual_under(2_100_000))
+  large.merge(of_members(usual_under(1_000_000), 0, rows))
   large
 }
 
@@ -30,11 +26,11 @@ test "doubling the ceiling doesn't help once the errors are over the target" {
 }
 
 test "twelve shards in the room for four reach the ceiling" {
-  var filter = under(170_000, shards: 12)
+  settings = Settings { ..usual, max_bytes: 170_000, shards: 12 }
+  var filter = of_members(settings)
   for shard in 0..12 {
-    var other = under(170_000, shards: 12)
-    add_rows(edit other, shard * 10_000, (shard + 1) * 10_000)
-    squeeze_in(edit filter, other, sample: -1)
+    other = of_members(settings, shard * 10_000, (shard + 1) * 10_000)
+    squeeze_in(edit filter, other, member_sample)
   }
 
   expect filter.status() == :ceiling_reached
@@ -42,10 +38,9 @@ test "twelve shards in the room for four reach the ceiling" {
 
 test "a merge that had to overfill a layer keeps the target while another has room" {
   // There's room for two layers, and no twin of either.
-  var filter = under(100_000), other = under(100_000)
-  add_rows(edit filter, 0, 12_000)
-  add_rows(edit other, 12_000, 14_000)
-  squeeze_in(edit filter, other, sample: -1)
+  var filter = of_members(usual_under(100_000), 0, 12_000)
+  other = of_members(usual_under(100_000), 12_000, 14_000)
+  squeeze_in(edit filter, other, member_sample)
   expect filter.layer_count() == 2 and filter.status() == :target_holds
 
   // The first layer is now well past its share, which is a sixteenth of the target.

@@ -1,35 +1,22 @@
 // Growing into what's left of the ceiling, once a doubled layer won't fit.
 import growing_filter { Filter, Settings }
+import ./fixtures { add_rows, count_seen, fill_up, member_sample }
 import ./helpers {
-  add_rows, count_seen, empty, filled, measured_error_rate, of_members, roomy, squeeze_in, usual,
+  empty, filled, measured_error_rate, of_members, roomy, squeeze_in, usual, usual_under,
 }
 
 // The version before cut layers saved this, with 8,500 rows in 23,488 of its 45,000 bytes.
 const half_used: [u8] = embed "half_used.bin"
 
-const tight = Settings { ..usual, max_bytes: 1_900_000 }
-
-// Adds rows from this one on while the target holds, and returns the next.
-fn fill_up(edit filter: Filter<Int>, from: Int) -> Int {
-  var row = from
-  while filter.status() == :target_holds {
-    _ = filter.add(row)
-    row += 1
-  }
-
-  row
-}
-
 test "a ceiling that's just short of a doubled layer is used up" {
-  var filter = of_members(tight, 0, 640_000)
+  var filter = of_members(usual_under(1_900_000), 0, 640_000)
   expect filter.status() == :target_holds and measured_error_rate(filter) < 0.001
   add_rows(edit filter, 640_000, 800_000)
   expect filter.status() == :ceiling_reached and 1_881_000 <= filter.memory_bytes() <= 1_900_000
 }
 
 test "so is a larger one" {
-  expect of_members(Settings { ..usual, max_bytes: 8_000_000 }, 0, 2_600_000).status()
-    == :target_holds
+  expect of_members(usual_under(8_000_000), 0, 2_600_000).status() == :target_holds
 }
 
 test "any ceiling is used to its last bit, within one shard's part of the target" (extra: u16) {
@@ -62,7 +49,7 @@ test "fifty small raises each bring the target back" {
 }
 
 test "after a cut layer, a large raise finishes its level and goes back to doubling" {
-  var filter = filled(Settings { ..usual, max_bytes: 50_000 }, 0, 14_000)
+  var filter = filled(usual_under(50_000), 0, 14_000)
   filter.set_ceiling(usual.max_bytes)
   add_rows(edit filter, 14_000, 100_000)
   whole = filled(usual, 0, 100_000)
@@ -71,11 +58,11 @@ test "after a cut layer, a large raise finishes its level and goes back to doubl
 }
 
 test "equal settings and cut layers can be squeezed together, within the target if both fit" {
-  var filter = of_members(tight, 0, 640_000)
-  other = of_members(tight, 640_000, 1_280_000)
+  var filter = of_members(usual_under(1_900_000), 0, 640_000)
+  other = of_members(usual_under(1_900_000), 640_000, 1_280_000)
   (max_bytes, status) = each((1_900_000, "ceiling_reached"), (4_000_000, "target_holds"))
   filter.set_ceiling(max_bytes)
-  squeeze_in(edit filter, other, sample: -1)
+  squeeze_in(edit filter, other, member_sample)
   expect count_seen(filter, 0, 1_280_000) == 1_280_000 and filter.status().name == status
 }
 
@@ -92,8 +79,8 @@ test "once the target is lost, equal settings merge however far each filter has 
 }
 
 test "cut layers of different sizes need room for both, and a refusal changes nothing" {
-  var filter = filled(Settings { ..usual, max_bytes: 60_000 }, 0, 15_000)
-  other = filled(Settings { ..usual, max_bytes: 50_000 }, 15_000, 30_000)
+  var filter = filled(usual_under(60_000), 0, 15_000)
+  other = filled(usual_under(50_000), 15_000, 30_000)
   before = filter.save()
   expect filter.merge(other) fails :ceiling_too_low
   expect filter.save() == before
@@ -124,7 +111,7 @@ test "a filter that was saved with its ceiling half used grows into the rest" {
 }
 
 test "a filter with a cut layer is saved under a new tag, and carries on when it's restored" {
-  settings = Settings { ..usual, max_bytes: 50_000 }
+  settings = usual_under(50_000)
   saved = filled(settings, 0, 14_000).save()
   expect saved.starts_with("GMF4")
 

@@ -1,8 +1,6 @@
 import growing_filter { Filter, Hasher, Settings }
-import xxh
-import ./helpers { count_seen, cramped, empty, filled, identity, measured_error_rate, roomy }
-
-fn hash_text(text: Str) -> u64 { xxh.xxh64(text) }
+import ./fixtures { count_seen, hash_text, identity_hasher }
+import ./helpers { cramped, empty, filled, measured_error_rate, roomy }
 
 test "an item is new until it's added" {
   var filter = Filter.new(Hasher("xxh64", hash_text, sample: "sample", width: 64), roomy)
@@ -62,10 +60,7 @@ test "at a target of 0.001, an item takes 3 to 7 bytes once a few layers have fi
 
 test "when a new filter has several things wrong, the first of them is named" {
   var settings = Settings { error_target: 5.0, max_bytes: 0, initial_capacity: 0, shards: 0 }
-  expect Filter.new(
-    Hasher("identity", identity, sample: 0, width: 0),
-    settings,
-  ) fails :bad_hash_width
+  expect Filter.new(identity_hasher(width: 0), settings) fails :bad_hash_width
   expect empty(settings) fails :bad_error_target
   settings.error_target = 0.001
   expect empty(settings) fails :bad_initial_capacity

@@ -1,33 +1,27 @@
 // A filter's bits only make sense to the hash that set them, so any other has to be refused.
 import growing_filter { Filter, Hasher }
-import xxh
-import ./helpers { count_seen, hash_row, roomy, usual }
-
-fn seeded(seed: u64) -> Hasher<Int> { Hasher("xxh64", hash_row(_, seed), sample: -1, width: 64) }
+import ./fixtures { count_seen, hash_member, hash_text, member_hasher, with_rows }
+import ./helpers { roomy, usual }
 
 test "a restore with another seed under the same name is refused" {
-  var filter = Filter.new(seeded(0), usual)
-  for row in 0..100_000 { _ = filter.add(row) }
-  saved = filter.save()
-  expect Filter.restore(seeded(7), saved) fails :saved_with_other_hash("xxh64")
-  expect count_seen(Filter.restore(seeded(0), saved), 0, 100_000) == 100_000
+  saved = with_rows(member_hasher(0), usual, 0, 100_000).save()
+  expect Filter.restore(member_hasher(7), saved) fails :saved_with_other_hash("xxh64")
+  expect count_seen(Filter.restore(member_hasher(0), saved), 0, 100_000) == 100_000
 }
 
 test "only the seed that a filter was made with can restore it or merge into it" (
   seed: u64,
   other_seed: u64,
 ) {
-  var filter = Filter.new(seeded(seed), roomy)
+  var filter = Filter.new(member_hasher(seed), roomy)
   _ = filter.add(7)
-  restored = Filter.restore(seeded(seed), filter.save())
+  restored = Filter.restore(member_hasher(seed), filter.save())
   expect restored.check(7) == :probably_seen and filter.merge(restored) succeeds
 
   if other_seed == seed { return }
-  expect Filter.restore(seeded(other_seed), filter.save()) fails :saved_with_other_hash(_)
-  expect filter.merge(Filter.new(seeded(other_seed), roomy)) fails :different_hash
+  expect Filter.restore(member_hasher(other_seed), filter.save()) fails :saved_with_other_hash(_)
+  expect filter.merge(Filter.new(member_hasher(other_seed), roomy)) fails :different_hash
 }
-
-fn hash_text(text: Str) -> u64 { xxh.xxh64(text) }
 
 // This wouldn't compile if a filter held on to its sample.
 shared type SharedFilter { seen: Filter<Str> }
@@ -40,7 +34,9 @@ test "a filter of borrowed items outlives its sample" {
   _ = SharedFilter { seen: filter }
 }
 
-fn hash_with_first(row: Int, seeds: Set<u64>) -> u64 { hash_row(row, seeds.keys().first() else 0) }
+fn hash_with_first(row: Int, seeds: Set<u64>) -> u64 {
+  hash_member(row, seeds.keys().first() else 0)
+}
 
 // Sets are == whatever their order, so these functions can be == and still hash differently.
 fn seeded_by_first(seeds: [u64]) -> Hasher<Int> {

@@ -1,5 +1,5 @@
 import growing_filter { Filter, Hasher, Settings }
-import xxh
+import ./fixtures { count_seen, identity_hasher, identity_sample, member_hasher, with_rows }
 
 // Starts small, so that a few thousand items open several layers.
 pub const roomy = Settings { error_target: 0.01, max_bytes: 1 << 30, initial_capacity: 100 }
@@ -9,46 +9,27 @@ pub const cramped = Settings { ..roomy, max_bytes: 4000 }
 
 pub const usual = Settings { error_target: 0.001, max_bytes: 100_000_000 }
 
-pub fn hash_row(row: Int, seed: u64) -> u64 { xxh.xxh64("member{row}@example.com", seed) }
+pub fn usual_under(max_bytes: Int) -> Settings { Settings { ..usual, max_bytes } }
 
-// Real hashes have fewer patterns, so this one is a harder test.
-pub fn identity(n: Int) -> u64 { u64.wrap(n) }
-
-pub fn hasher() -> Hasher<Int> { Hasher("identity", identity, sample: 0, width: 64) }
-
-pub fn empty(settings: Settings) -> Filter<Int> { Filter.new(hasher(), settings) }
+pub fn empty(settings: Settings) -> Filter<Int> { Filter.new(identity_hasher(), settings) }
 
 pub fn filled(settings: Settings, from: Int, to: Int) -> Filter<Int> {
-  var filter = empty(settings)
-  for n in from..to { _ = filter.add(n) }
-  filter
-}
-
-pub fn add_rows(edit filter: Filter<Int>, from: Int, to: Int) {
-  for row in from..to { _ = filter.add(row) }
+  with_rows(identity_hasher(), settings, from, to)
 }
 
 // A filter whose items are the numbers of rows such as member7@example.com.
 pub fn of_members(settings: Settings, from: Int = 0, to: Int = 0) -> Filter<Int> {
-  var filter = Filter.new(Hasher("xxh64", hash_row(_, 0), sample: -1, width: 64), settings)
-  add_rows(edit filter, from, to)
-  filter
+  with_rows(member_hasher(), settings, from, to)
 }
 
 // Merges as a filter does once its target is lost, which may overfill a layer. With a hash that's
 // said to be one bit wide, the first item loses it.
-pub fn squeeze_in(edit filter: Filter<Int>, other: Filter<Int>, sample: Int = 0) {
+pub fn squeeze_in(edit filter: Filter<Int>, other: Filter<Int>, sample: Int = identity_sample) {
   stated = filter.hasher()
   narrow = Hasher(stated.name, stated.hash, sample, width: 1)
   filter.set_hasher(narrow, sample)
   filter.merge(Filter.restore(narrow, other.save()))
   filter.set_hasher(stated, sample)
-}
-
-pub fn count_seen(filter: Filter<Int>, from: Int, to: Int) -> Int {
-  var count = 0
-  for n in from..to { count += Int(filter.check(n) == :probably_seen) }
-  count
 }
 
 // The share of 100,000 negative numbers that are mistaken for seen.

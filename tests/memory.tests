@@ -1,7 +1,8 @@
 // Compares the memory that a filter reports with what it asks the heap for.
 import growing_filter { Filter, Settings }
 import sim
-import ./helpers { cramped, empty, filled, hasher, roomy }
+import ./fixtures { identity_hasher }
+import ./helpers { cramped, empty, filled, roomy }
 
 // The ceiling leaves out the hasher, whose name the filter keeps a copy of.
 const name_bytes = 16
@@ -28,12 +29,13 @@ test "a filter allocates the memory that it reports, after every item" {
 test "a restored filter allocates the memory that it reports" {
   saved = filled(roomy, 0, each(0, 700, 3000, 30_000)).save()
   var filter = empty(roomy)
-  allocated = sim.bytes_allocated(() => { filter = Filter.restore(hasher(), saved) })
+  allocated = sim.bytes_allocated(() => { filter = Filter.restore(identity_hasher(), saved) })
   expect is_reported(allocated, filter)
 }
 
 test "so does one that the first version saved, whose layers have to be upgraded" {
   var filter = empty(roomy)
-  allocated = sim.bytes_allocated(() => { filter = Filter.restore(hasher(), first_version) })
+  allocated =
+    sim.bytes_allocated(() => { filter = Filter.restore(identity_hasher(), first_version) })
   expect is_reported(allocated, filter)
 }

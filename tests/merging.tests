@@ -1,7 +1,7 @@
 import growing_filter { Filter, Hasher, Settings }
+import ./fixtures { count_seen, fill_up, identity }
 import ./helpers {
-  count_seen, cramped, empty, filled, identity, measured_error_rate, of_members, roomy, squeeze_in,
-  usual,
+  cramped, empty, filled, measured_error_rate, of_members, roomy, squeeze_in, usual, usual_under,
 }
 
 test "as many filters as there are shards meet the target once merged, and as they grow on" {
@@ -83,11 +83,8 @@ test "a merge at the ceiling keeps every item, and reports that the target is lo
 }
 
 test "merging into an empty filter raises the ceiling" {
-  var small = empty(cramped), count = 0
-  while small.status() == :target_holds {
-    _ = small.add(count)
-    count += 1
-  }
+  var small = empty(cramped)
+  count = fill_up(edit small, 0)
 
   var large = empty(roomy)
   large.merge(small)
@@ -95,11 +92,8 @@ test "merging into an empty filter raises the ceiling" {
 }
 
 test "raising the ceiling restores the target, even if a few more items came in first" {
-  var small = empty(cramped), count = 0
-  while small.status() == :target_holds {
-    for n in count..count + 50 { _ = small.add(n) }
-    count += 50
-  }
+  var small = empty(cramped)
+  count = fill_up(edit small, 0, batch_size: 50)
 
   var large = empty(roomy)
   large.merge(small)
@@ -184,7 +178,7 @@ test "a merge that's short of room goes ahead once too many merges have lost the
 }
 
 test "a merge that brings nothing new needs no spare memory, and changes nothing" {
-  settings = Settings { ..usual, max_bytes: 1_900_000 }
+  settings = usual_under(1_900_000)
   var filter = of_members(settings, 0, 640_000)
   expect filter.memory_bytes() == settings.max_bytes
 
@@ -197,7 +191,7 @@ test "a merge that brings nothing new needs no spare memory, and changes nothing
 }
 
 test "with no spare memory, a full first layer can be merged with one row but not with 3,000" {
-  settings = Settings { ..usual, max_bytes: 482_176 }
+  settings = usual_under(482_176)
   var filter = of_members(settings, 0, 100_000)
   expect filter.merge(of_members(settings, 100_000, 103_000)) fails :ceiling_too_low
 

@@ -1,6 +1,7 @@
 // Runs any mix of calls on a few filters, beside Sets that remember their items exactly.
 import growing_filter { Filter, Hasher, Settings }
-import ./helpers { count_seen, empty, hasher, identity }
+import ./fixtures { count_seen, identity, identity_hasher, identity_sample }
+import ./helpers { empty }
 
 type Which = Int where 0 <= it < 3
 type Ceiling = Int where 200 <= it <= 6000
@@ -57,14 +58,15 @@ fn run(trial: Trial, first_ceilings: [Ceiling; 3], steps: [Step]) {
         filters[into].merge(other)
         expect filters[into].save() == merged
       }
-      :save_and_restore(which) => filters[which] = Filter.restore(hasher(), filters[which].save())
+      :save_and_restore(which) =>
+        filters[which] = Filter.restore(identity_hasher(), filters[which].save())
       :save_with_other_hasher(which, name, sample) => {
         other = Hasher(name, identity, sample, width: 32)
         filters[which].set_hasher(other, sample)
         filters[which] = Filter.restore(other, filters[which].save())
 
         // It goes back to the usual one, so that it can still be merged.
-        filters[which].set_hasher(hasher(), sample: 0)
+        filters[which].set_hasher(identity_hasher(), identity_sample)
       }
       :set_ceiling(which, ceiling) => {
         max_bytes = ceiling * trial.scale

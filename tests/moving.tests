@@ -1,7 +1,8 @@
 // Setting a filter's ceiling in place.
-import growing_filter { Filter, Settings }
+import growing_filter { Filter }
 import sim
-import ./helpers { add_rows, count_seen, cramped, empty, filled, of_members, roomy, usual }
+import ./fixtures { add_rows, count_seen, fill_up }
+import ./helpers { cramped, empty, filled, of_members, roomy, usual, usual_under }
 
 test "the ceiling can come down to the memory in use, and no further" {
   var filter = of_members(usual, 0, 1_000_000)
@@ -13,17 +14,14 @@ test "the ceiling can come down to the memory in use, and no further" {
 
   filter.set_ceiling(4_080_704)
   for each_one in [Filter.restore(filter.hasher(), filter.save()), filter] {
-    expect each_one.settings() == Settings { ..usual, max_bytes: 4_080_704 }
+    expect each_one.settings() == usual_under(4_080_704)
     expect each_one.status() == :target_holds and 399_000 <= each_one.room() <= 409_000
   }
 }
 
 test "the status follows the ceiling at once" {
-  var filter = empty(cramped), count = 0
-  while filter.status() == :target_holds {
-    _ = filter.add(count)
-    count += 1
-  }
+  var filter = empty(cramped)
+  _ = fill_up(edit filter, 0)
 
   filter.set_ceiling(Int.max_value())
   expect filter.status() == :target_holds
@@ -39,7 +37,7 @@ test "a ceiling that's raised in time takes no memory, and might as well have al
 }
 
 test "raising the ceiling doesn't take back the errors of an overfilled layer" {
-  var filter = of_members(Settings { ..usual, max_bytes: 1_000_000 }, 0, 450_000)
+  var filter = of_members(usual_under(1_000_000), 0, 450_000)
   expect filter.status() == :ceiling_reached
   expect filter.estimated_error_rate().to_fixed(4) == "0.0019" and filter.room() == 0
   expect filter.ceiling_for(1) is none

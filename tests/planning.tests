@@ -1,6 +1,7 @@
 // The ceiling that's needed for so many more items.
-import growing_filter { Filter, Hasher, Settings }
-import ./helpers { add_rows, empty, filled, identity, of_members, roomy, usual }
+import growing_filter { Filter, Settings }
+import ./fixtures { add_rows, identity_hasher }
+import ./helpers { empty, filled, of_members, roomy, usual, usual_under }
 
 fn room_under(filter: Filter<Int>, max_bytes: Int) -> Int {
   var moved = copy filter
@@ -23,7 +24,7 @@ test "no items need just the memory in use" {
 }
 
 test "an empty filter knows the ceiling for five million rows" {
-  filter = of_members(Settings { ..usual, max_bytes: 1_000_000 })
+  filter = of_members(usual_under(1_000_000))
   needed = filter.ceiling_for(5_000_000) else panic("some ceiling would do")
   expect needed <= 16_000_000 and room_under(filter, needed) >= 5_000_000
 }
@@ -53,7 +54,7 @@ test "that goes for a layer that's crowded, and that equal hashes end early" {
 }
 
 fn after_merges(halvings: Halvings, width: Width, counts: [u8; 4]) -> Filter<Int> {
-  hasher = Hasher("identity", identity, sample: 0, width)
+  hasher = identity_hasher(width)
   settings = Settings { ..roomy, error_target: F64(1.9).ldexp(-halvings), max_bytes: 12_000 }
   var filter = Filter.new(hasher, Settings { ..settings, max_bytes: 48_000 })
   for shard, count in counts {
@@ -80,7 +81,7 @@ test "a higher ceiling never has less room, even where equal hashes spend the ta
 }
 
 test "the room and the ceiling that's needed are exact figures, before and after some rows" {
-  var filter = of_members(Settings { ..usual, max_bytes: 1_000_000 })
+  var filter = of_members(usual_under(1_000_000))
   expect filter.room() == 350_455 and filter.ceiling_for(5_000_000) == 15_053_912
   add_rows(edit filter, 0, 100_000)
   expect filter.room() == 250_770 and filter.ceiling_for(1_000_000) == 3_255_384
@@ -89,7 +90,7 @@ test "the room and the ceiling that's needed are exact figures, before and after
 // This is README.md's way of raising the ceiling.
 test "asking for as many rows again as have been added takes few raises and few layers" {
   batch_size = 10_000
-  var filter = of_members(Settings { ..usual, max_bytes: 1_000_000 }), raises = 0
+  var filter = of_members(usual_under(1_000_000)), raises = 0
   for added in 0..1_000_000 by batch_size {
     if filter.room() < batch_size {
       filter.set_ceiling(filter.ceiling_for(added) else panic("some ceiling would do"))

@@ -1,10 +1,7 @@
 // Merges that are short of room, into a filter whose user has been told that the target holds.
-import growing_filter { Filter, MergeError, Settings }
-import ./helpers { count_seen, of_members, usual }
-
-fn under(max_bytes: Int, from: Int, to: Int) -> Filter<Int> {
-  of_members(Settings { ..usual, max_bytes }, from, to)
-}
+import growing_filter { Filter, MergeError }
+import ./fixtures { count_seen }
+import ./helpers { of_members, usual_under }
 
 fn expect_refusal(edit filter: Filter<Int>, other: Filter<Int>) {
   before = filter.save()
@@ -14,8 +11,8 @@ fn expect_refusal(edit filter: Filter<Int>, other: Filter<Int>) {
 
 test "a merge that would overfill a layer is refused, until the ceiling has room for both" {
   set_time_limit(120s)
-  var filter = under(6_063_968, 0, 1_500_000)
-  other = under(6_063_968, 1_500_000, 2_000_000)
+  var filter = of_members(usual_under(6_063_968), 0, 1_500_000)
+  other = of_members(usual_under(6_063_968), 1_500_000, 2_000_000)
   expect_refusal(edit filter, other)
 
   expect filter.memory_bytes() + other.memory_bytes() == 8_088_416
@@ -30,8 +27,8 @@ test "a merge that would overfill a layer is refused, until the ceiling has room
 }
 
 test "equal settings are refused too, even a byte short of room for both" {
-  var filter = under(1_900_000, 0, 640_000)
-  other = under(1_900_000, 640_000, 1_280_000)
+  var filter = of_members(usual_under(1_900_000), 0, 640_000)
+  other = of_members(usual_under(1_900_000), 640_000, 1_280_000)
   expect_refusal(edit filter, other)
   filter.set_ceiling(3_799_999)
   expect_refusal(edit filter, other)
@@ -42,16 +39,16 @@ test "equal settings are refused too, even a byte short of room for both" {
 }
 
 test "a merge that overfills nothing doesn't need room for both" {
-  var filter = under(32_192, 0, 3000)
-  filter.merge(under(32_192, 3000, 6000))
+  var filter = of_members(usual_under(32_192), 0, 3000)
+  filter.merge(of_members(usual_under(32_192), 3000, 6000))
   expect filter.layer_count() == 1 and filter.status() == :target_holds
   expect count_seen(filter, 0, 6000) == 6000
 }
 
 test "nor does one into a filter that has already reached its ceiling" {
-  var filter = under(1_900_000, 0, 800_000)
+  var filter = of_members(usual_under(1_900_000), 0, 800_000)
   expect filter.status() == :ceiling_reached
-  filter.merge(under(1_900_000, 800_000, 1_440_000))
+  filter.merge(of_members(usual_under(1_900_000), 800_000, 1_440_000))
   expect count_seen(filter, 0, 1_440_000) == 1_440_000 and filter.status() == :ceiling_reached
 }
 

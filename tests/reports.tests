@@ -1,7 +1,6 @@
 import growing_filter { Settings }
-import ./helpers {
-  add_rows, count_seen, cramped, empty, filled, measured_error_rate, of_members, roomy,
-}
+import ./fixtures { add_rows, count_seen }
+import ./helpers { cramped, empty, filled, measured_error_rate, of_members, roomy }
 
 test "an empty filter makes no errors" {
   filter = empty(roomy)

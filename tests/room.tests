@@ -1,7 +1,8 @@
 // The room that a filter reports, beside the items that it then really takes.
-import growing_filter { Filter, Hasher, Settings }
+import growing_filter { Filter, Settings }
 import random
-import ./helpers { add_rows, empty, filled, hash_row, identity, of_members, roomy, usual }
+import ./fixtures { identity_hasher, identity_sample, low_half_hasher }
+import ./helpers { empty, filled, of_members, roomy, usual, usual_under }
 
 // Adds random items until the target is lost, and holds the room to the count that kept it.
 fn expect_true_room(edit filter: Filter<Int>, edit rng: random.Rng) {
@@ -23,21 +24,18 @@ fn expect_true_room(edit filter: Filter<Int>, edit rng: random.Rng) {
 }
 
 test "an empty filter's room counts the layers that aren't open yet" {
-  expect 344_000 <= of_members(Settings { ..usual, max_bytes: 1_000_000 }).room() <= 355_000
+  expect 344_000 <= of_members(usual_under(1_000_000)).room() <= 355_000
 }
 
-fn low_bits(row: Int) -> u64 { hash_row(row, 0) & 0xffff_ffff }
-
 test "a narrow hash ends the room before the ceiling does" {
-  filter = Filter.new(Hasher("xxh64, low half", low_bits, sample: -1, width: 32), usual)
+  filter = Filter.new(low_half_hasher(), usual)
   expect 2_700_000 <= filter.room() <= 2_885_000 and filter.ceiling_for(5_000_000) is none
 }
 
 test "small first layers don't end the room early, when the errors come near the target" {
   (initial_capacity, max_bytes, least, fits) =
     each((100, 8_500_000, 2_583_811, 2_637_562), (1, 9_500_000, 2_848_805, 2_907_964))
-  hasher = Hasher("xxh64, low half", low_bits, sample: -1, width: 32)
-  filter = Filter.new(hasher, Settings { ..usual, max_bytes, initial_capacity })
+  filter = Filter.new(low_half_hasher(), Settings { ..usual, max_bytes, initial_capacity })
   expect least <= filter.room() <= fits and filter.ceiling_for(2_500_000) is not none
 }
 
@@ -72,7 +70,7 @@ test "the room is true after any merges, overfilling and raises, at any width" (
   raises: [u16; 2],
   seed: u64,
 ) {
-  hasher = Hasher("identity", identity, sample: 0, width)
+  hasher = identity_hasher(width)
   settings = Settings {
     error_target: F64(1.9).ldexp(-halvings),
     max_bytes: 10_000,
@@ -122,11 +120,11 @@ test "the room is close to what fits, even if the errors at the ceiling are near
 
   var unused = empty(settings)
   for width in reverse 1..=64 {
-    hasher = Hasher("identity", identity, sample: 0, width)
-    full.set_hasher(hasher, sample: 0)
+    hasher = identity_hasher(width)
+    full.set_hasher(hasher, identity_sample)
     if full.estimated_error_rate() > 0.95 * error_target { break }
 
-    unused.set_hasher(hasher, sample: 0)
+    unused.set_hasher(hasher, identity_sample)
     expect fits - fits / 50 - 1000 <= unused.room() <= fits
   }
 }

@@ -1,6 +1,7 @@
 import crc
 import growing_filter { Filter, Hasher, RestoreError, Settings }
-import ./helpers { count_seen, cramped, filled, hasher, identity, roomy }
+import ./fixtures { count_seen, identity, identity_hasher }
+import ./helpers { cramped, filled, roomy }
 
 const tiny = Settings { ..roomy, initial_capacity: 1 }
 const first_version: [u8] = embed "first_version.bin"
@@ -10,7 +11,7 @@ test "a restored filter carries on as if it had never stopped" {
   settings = each(roomy, cramped)
   count = each(0, 1, 3000)
   original = filled(settings, 0, count)
-  var restored = Filter.restore(hasher(), original.save())
+  var restored = Filter.restore(identity_hasher(), original.save())
   expect count_seen(restored, 0, count) == count
   expect restored.settings() == settings and restored.status() == original.status()
 
@@ -20,7 +21,7 @@ test "a restored filter carries on as if it had never stopped" {
 
 // If this fails, the filters that users have saved would report their items as new, or be refused.
 test "a filter that the first version saved still has its items" {
-  restored = Filter.restore(hasher(), first_version)
+  restored = Filter.restore(identity_hasher(), first_version)
   expect count_seen(restored, 0, 50) == 50
   expect restored.save() == filled(tiny, 0, 50).save()
 }
@@ -31,7 +32,7 @@ test "a filter is saved as the second version saved it, with its sample's hash" 
   for n in 0..50 { _ = filter.add(n) }
   expect filter.save() == second_version
   expect count_seen(Filter.restore(saver, second_version), 0, 50) == 50
-  expect Filter.restore(hasher(), second_version) fails :saved_with_other_hash("identity")
+  expect Filter.restore(identity_hasher(), second_version) fails :saved_with_other_hash("identity")
 }
 
 test "a filter that was saved with no sample goes by its name, until it's saved again" {
@@ -74,9 +75,7 @@ test "any flipped bit, lost end or extra byte is refused" {
 }
 
 test "a bad width is named before a file that isn't a filter" {
-  expect Filter.restore(Hasher("identity", identity, sample: 0, width: 0), [
-    0,
-  ]) fails :bad_hash_width
+  expect Filter.restore(identity_hasher(width: 0), [0]) fails :bad_hash_width
   expect refusal([0]) == :unknown_format
 }
 
@@ -86,7 +85,7 @@ test "an altered file with a correct checksum is refused, or gives a filter that
     for bit in 0..8 {
       var forged = flipped(saved[..saved.size - 4], at, bit)
       forged.put_le32(crc.crc32c(0, forged))
-      var filter = Filter.restore(hasher(), forged) catch _ { continue }
+      var filter = Filter.restore(identity_hasher(), forged) catch _ { continue }
       for n in 60..300 { _ = filter.add(n) }
       expect count_seen(filter, 0, 300) == 300
       expect filter.memory_bytes() <= filter.settings().max_bytes
@@ -101,6 +100,6 @@ fn flipped(saved: [u8], at: Int, bit: Int) -> List<u8> {
 }
 
 fn refusal(saved: [u8]) -> RestoreError? {
-  _ = Filter.restore(hasher(), saved) catch error { return error }
+  _ = Filter.restore(identity_hasher(), saved) catch error { return error }
   none
 }

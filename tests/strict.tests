@@ -1,6 +1,7 @@
 // Targets so strict that nearly every error is a new item with an added one's 64-bit hash.
 import growing_filter { Settings }
-import ./helpers { add_rows, empty, of_members }
+import ./fixtures { add_rows }
+import ./helpers { empty, of_members }
 
 test "a nearly empty layer has room, and each row adds one hash's worth of errors" {
   settings = Settings {
