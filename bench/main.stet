@@ -1,21 +1,14 @@
 // Times each call on a large filter, and checks its answers. Its argument is the number of items.
-import growing_filter { Filter, Hasher, Settings }
+import growing_filter { Filter, Settings }
+import /tests/fixtures { add_rows, count_seen, identity_hasher }
 
 const sample_size = 2_000_000
-
-fn row_hash(row: Int) -> u64 { u64.wrap(row) }
 
 fn timed<T, E>(name: Str, work: fn() -> T fails E) -> T fails E {
   start = Clock.monotonic()
   outcome = work()
   Console.print("{name}: {(Clock.monotonic() - start).ms()} ms")
   outcome
-}
-
-fn count_seen(filter: Filter<Int>, from: Int, to: Int) -> Int {
-  var count = 0
-  for row in from..to { count += Int(filter.check(row) == :probably_seen) }
-  count
 }
 
 fn report(filter: Filter<Int>, count: Int) {
@@ -36,19 +29,17 @@ fn main() -> u8 {
     return 2
   }
 
-  hasher = Hasher("row number", row_hash, sample: 1, width: 64)
+  hasher = identity_hasher()
   settings = Settings { error_target: 0.001, max_bytes: 4 << 30 }
   var filter = Filter.new(hasher, settings), other = Filter.new(hasher, settings)
-  timed("add {count} items", () => {
-    for row in 0..count { _ = filter.add(row) }
-  })
+  timed("add {count} items", () => add_rows(edit filter, 0, count))
 
   report(filter, count)
 
   saved = timed("save", () => filter.save())
   filter = timed("restore", () => Filter.restore(hasher, saved))
 
-  for row in count..2 * count { _ = other.add(row) }
+  add_rows(edit other, count, 2 * count)
   timed("merge with as many again", () => filter.merge(other))
   report(filter, 2 * count)
   0

@@ -1,21 +1,14 @@
 // Counts the errors that filters really make, at loose and strict targets, as they grow, merge and
 // pass the ceiling. Each is held to its estimate, and to its target while that's said to hold.
 import growing_filter { Filter, Hasher, Settings }
+import /tests/fixtures { add_rows, count_seen, fill_up, identity_hasher, with_rows }
 
 const targets = [0.9, 0.5, 0.1, 0.01, 0.001, 0.0001, 1e-9]
 
 // The layers' errors aren't quite independent, so the estimate may be off by this share.
 const estimate_tolerance = 0.03
 
-fn row_number(row: Int) -> u64 { u64.wrap(row) }
-
 fn high_bits(row: Int) -> u64 { u64.wrap(row).reverse_bits() }
-
-fn filled(hasher: Hasher<Int>, settings: Settings, from: Int, count: Int) -> Filter<Int> {
-  var filter = Filter.new(hasher, settings)
-  for row in from..from + count { _ = filter.add(row) }
-  filter
-}
 
 data Sample { rate: F64, margin: F64 }
 
@@ -23,11 +16,8 @@ data Sample { rate: F64, margin: F64 }
 fn sample(filter: Filter<Int>) -> Sample {
   estimate = filter.estimated_error_rate()
   size = (100.0 / estimate).to_int_clamped(300_000, 1_500_000)
-  var mistakes = 0
-  for row in -size..0 { mistakes += Int(filter.check(row) == :probably_seen) }
-
   Sample {
-    rate: F64(mistakes) / F64(size),
+    rate: F64(count_seen(filter, -size, 0)) / F64(size),
     margin: 4.0 * (estimate * (1.0 - estimate) / F64(size)).sqrt(),
   }
 }
@@ -58,7 +48,8 @@ fn merge_shards(hasher: Hasher<Int>, settings: Settings, overlap: Int) {
   size = 8000
   var filter = Filter.new(hasher, settings)
   for shard in 0..settings.shards {
-    filter.merge(filled(hasher, settings, shard * (size - overlap), size))
+    first = shard * (size - overlap)
+    filter.merge(with_rows(hasher, settings, first, first + size))
   }
 
   expect_that(filter.status() == :target_holds, "the shards didn't keep the target", filter)
@@ -71,7 +62,7 @@ fn merge_too_many(hasher: Hasher<Int>, settings: Settings) {
   var filter = Filter.new(hasher, settings)
   for shard in 0..100 {
     var merged = copy filter
-    merged.merge(filled(hasher, settings, shard * size, size))
+    merged.merge(with_rows(hasher, settings, shard * size, (shard + 1) * size))
     if merged.status() != :target_holds {
       judge("at the last merge that kept the target", filter)
       judge("at the first merge that lost it", merged)
@@ -85,21 +76,18 @@ fn merge_too_many(hasher: Hasher<Int>, settings: Settings) {
 }
 
 fn pass_the_ceiling(hasher: Hasher<Int>, settings: Settings) {
-  var filter = Filter.new(hasher, settings), count = 0
-  while filter.status() == :target_holds {
-    _ = filter.add(count)
-    count += 1
-  }
+  var filter = Filter.new(hasher, settings)
+  count = fill_up(edit filter, 0)
 
   // Every layer is now full, so this is the most errors that growing alone can lead to.
   Sample { rate, margin } = sample(filter)
   expect_that(filter.status() == :ceiling_reached, "the target was lost early", filter)
   expect_that(rate <= settings.error_target + margin, "full layers gave {rate}", filter)
 
-  filter.merge(filled(hasher, settings, count, count / 2))
+  filter.merge(with_rows(hasher, settings, count, count + count / 2))
   judge("after a merge at the ceiling", filter)
 
-  for row in 2 * count..3 * count { _ = filter.add(row) }
+  add_rows(edit filter, 2 * count, 3 * count)
   judge("past the ceiling", filter)
 }
 
@@ -107,7 +95,7 @@ fn main() {
   for error_target in targets {
     for (initial_capacity, shards, hasher) in [
       (1, 3, Hasher("high bits", high_bits, sample: 1, width: 64)),
-      (1000, 1, Hasher("row number", row_number, sample: 1, width: 64)),
+      (1000, 1, identity_hasher()),
     ] {
       settings = Settings { error_target, max_bytes: 1 << 30, initial_capacity, shards }
       merge_shards(hasher, settings, overlap: 0)

@@ -1,13 +1,12 @@
 // Runs ten million items through a filter, which takes it to its ceiling and beyond.
-import growing_filter { Filter, Hasher, Settings }
+import growing_filter { Filter, Settings }
+import /tests/fixtures { add_rows, identity_hasher }
 
 const count = 10_000_000
 const settings = Settings { error_target: 0.001, max_bytes: 20_000_000 }
 
-fn row_hash(row: Int) -> u64 { u64.wrap(row) }
-
 fn main() {
-  var filter = Filter.new(Hasher("row number", row_hash, sample: 1, width: 64), settings)
+  var filter = Filter.new(identity_hasher(), settings)
   var added = 0, mistakes = 0
   while added < count and filter.status() == :target_holds {
     for row in added..added + 1000 { mistakes += Int(filter.add(row) == :probably_seen) }
@@ -17,7 +16,7 @@ fn main() {
   if added < 5_000_000 { panic("only {added} items fit under the ceiling") }
   if F64(mistakes) > F64(added) * settings.error_target { panic("{mistakes} errors in {added}") }
 
-  for row in added..count { _ = filter.add(row) }
+  add_rows(edit filter, added, count)
   if filter.status() != :ceiling_reached { panic("the ceiling wasn't reported") }
   if filter.memory_bytes() > settings.max_bytes { panic("the ceiling was broken") }
 

@@ -1,6 +1,7 @@
 // Merges a thousand shards in each way that a user might. No call on whole filters should take much
 // longer than adding their items did, which also allows for the speed of the machine.
-import growing_filter { Filter, Hasher, Settings }
+import growing_filter { Filter, Settings }
+import /tests/fixtures { identity_hasher, identity_sample }
 
 const shards = 1000
 const settings = Settings { error_target: 0.001, max_bytes: 1 << 30, shards }
@@ -8,10 +9,6 @@ const settings = Settings { error_target: 0.001, max_bytes: 1 << 30, shards }
 // These leave the second layer with room for another like it, just too full for that, and nearly
 // full. The middle case takes the most reading to tell whether two layers can be combined.
 const shard_sizes = [17_000, 24_000, 30_000]
-
-fn row_hash(row: Int) -> u64 { u64.wrap(row) }
-
-fn stated(width: Int) -> Hasher<Int> { Hasher("row number", row_hash, sample: 1, width) }
 
 fn merged(filters: [Filter<Int>], max_bytes: Int = settings.max_bytes) -> Filter<Int> {
   var all = Filter.new(filters[0].hasher(), Settings { ..settings, max_bytes })
@@ -36,7 +33,7 @@ fn is_quick<E>(name: Str, filling: Duration, size: Int, work: fn() -> Filter<Int
 
 fn are_all_quick(size: Int) -> Bool {
   start = Clock.monotonic()
-  var filters = List.filled(shards, Filter.new(stated(64), settings))
+  var filters = List.filled(shards, Filter.new(identity_hasher(), settings))
   for row in 0..shards * size { _ = filters[row / size].add(row) }
   filling = Clock.monotonic() - start
   Console.print("adding {size} items to each shard: {filling.ms()} ms")
@@ -54,7 +51,10 @@ fn are_all_quick(size: Int) -> Bool {
   ].all(was_quick => was_quick)
 
   // Only a filter that has lost its target overfills layers, and at this width any item loses it.
-  for edit filter in filters { filter.set_hasher(stated(1), sample: 1) }
+  for edit filter in filters {
+    filter.set_hasher(identity_hasher(width: 1), identity_sample)
+  }
+
   is_quick("past the ceiling", filling, size, () => merged(filters, all.memory_bytes() / 2))
     and were_quick
 }

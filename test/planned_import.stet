@@ -1,21 +1,18 @@
 // Asks what ceiling five million rows need, sets it, and asks both questions after every batch.
-import growing_filter { Filter, Hasher, Settings }
-import xxh
+import growing_filter { Filter, Settings }
+import /tests/fixtures { add_rows, member_hasher }
 
 const rows = 5_000_000
 const batch_size = 20_000
 
-fn hash_row(row: Int) -> u64 { xxh.xxh64("member{row}@example.com") }
-
 fn main() {
-  hasher = Hasher("xxh64", hash_row, sample: -1, width: 64)
-  var filter = Filter.new(hasher, Settings { error_target: 0.001, max_bytes: 1_000_000 })
+  var filter = Filter.new(member_hasher(), Settings { error_target: 0.001, max_bytes: 1_000_000 })
   filter.set_ceiling(filter.ceiling_for(rows) else panic("no ceiling would do"))
 
   start = Clock.monotonic()
   var asking = 0s
   for first in 0..rows by batch_size {
-    for row in first..first + batch_size { _ = filter.add(row) }
+    add_rows(edit filter, first, first + batch_size)
 
     asked = Clock.monotonic()
     if filter.room() < rows - first - 2 * batch_size { panic("the room fell short") }

@@ -1,7 +1,8 @@
 // Compares the memory that filters report with what Linux says that this process has held. It goes
 // by the peak, so memory that's only held during a call counts too.
-import growing_filter { Filter, Hasher, Settings }
+import growing_filter { Settings }
 import io
+import /tests/fixtures { add_rows, identity_hasher, identity_sample, with_rows }
 
 const status_file = "/proc/self/status"
 
@@ -11,16 +12,6 @@ const settings = Settings { error_target: 1e-9, max_bytes: 114_000_000, initial_
 // The allocator may put a large layer in pages of 2 MB. With small pages, the figures agree to
 // within 0.2 MB.
 const slack_bytes = 10_000_000
-
-fn row_hash(row: Int) -> u64 { u64.wrap(row) }
-
-fn stated(width: Int) -> Hasher<Int> { Hasher("row number", row_hash, sample: 1, width) }
-
-fn filled(from: Int, to: Int) -> Filter<Int> {
-  var filter = Filter.new(stated(64), settings)
-  for row in from..to { _ = filter.add(row) }
-  filter
-}
 
 fn peak_bytes() -> Int {
   status = io.read(status_file).utf8_lossy()
@@ -43,28 +34,28 @@ fn main() {
   }
 
   start = peak_bytes()
-  var filter = filled(0, 4_500_000)
+  var filter = with_rows(identity_hasher(), settings, 0, 4_500_000)
   expect_peak("growing", start, filter.memory_bytes(), filter.memory_bytes())
 
   // This leaves two of every layer, and no room for a larger one.
-  other = filled(4_500_000, 9_000_000)
+  other = with_rows(identity_hasher(), settings, 4_500_000, 9_000_000)
   filter.merge(other)
   both = filter.memory_bytes() + other.memory_bytes()
   expect_peak("merging", start, both, both)
 
   // This one's last layer only fits once twins have been combined, which has to be done first.
-  var larger = filled(9_000_000, 18_000_000)
+  var larger = with_rows(identity_hasher(), settings, 9_000_000, 18_000_000)
   others = other.memory_bytes() + larger.memory_bytes()
   filter.merge(larger) catch :ceiling_too_low {}
   if filter.status() != :target_holds { panic("the merge should have been refused") }
   expect_peak("refusing", start, filter.memory_bytes() + others, filter.memory_bytes() + others)
 
   // At this width the target is already lost, so the merge goes ahead.
-  filter.set_hasher(stated(1), sample: 1)
-  larger.set_hasher(stated(1), sample: 1)
+  filter.set_hasher(identity_hasher(width: 1), identity_sample)
+  larger.set_hasher(identity_hasher(width: 1), identity_sample)
   filter.merge(larger)
   if filter.status() != :ceiling_reached { panic("no twins had to be combined") }
-  for row in 18_000_000..20_000_000 { _ = filter.add(row) }
+  add_rows(edit filter, 18_000_000, 20_000_000)
   expect_peak("at the ceiling", start, filter.memory_bytes() + others, settings.max_bytes + others)
 
   // Using them here keeps them in memory until the end.
