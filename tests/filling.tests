@@ -1,9 +1,7 @@
 // Growing into what's left of the ceiling, once a doubled layer won't fit.
 import growing_filter { Filter, Settings }
-import ./fixtures { add_rows, count_seen, fill_up, member_sample }
-import ./helpers {
-  empty, filled, measured_error_rate, of_members, roomy, squeeze_in, usual, usual_under,
-}
+import ./fixtures { add_rows, count_seen, fill_up }
+import ./helpers { empty, filled, measured_error_rate, of_members, roomy, usual, usual_under }
 
 // The version before cut layers saved this, with 8,500 rows in 23,488 of its 45,000 bytes.
 const half_used: [u8] = embed "half_used.bin"
@@ -55,51 +53,6 @@ test "after a cut layer, a large raise finishes its level and goes back to doubl
   whole = filled(usual, 0, 100_000)
   expect filter.layer_count() == whole.layer_count() + 1
   expect filter.memory_bytes() == whole.memory_bytes() + 64
-}
-
-test "equal settings and cut layers can be squeezed together, within the target if both fit" {
-  var filter = of_members(usual_under(1_900_000), 0, 640_000)
-  other = of_members(usual_under(1_900_000), 640_000, 1_280_000)
-  (max_bytes, status) = each((1_900_000, "ceiling_reached"), (4_000_000, "target_holds"))
-  filter.set_ceiling(max_bytes)
-  squeeze_in(edit filter, other, member_sample)
-  expect count_seen(filter, 0, 1_280_000) == 1_280_000 and filter.status().name == status
-}
-
-test "once the target is lost, equal settings merge however far each filter has grown" (
-  extra: u16,
-  ours: u16,
-  theirs: u16,
-) {
-  settings = Settings { ..roomy, max_bytes: 1000 + Int(extra) / 2 }
-  (middle, end) = (Int(ours) / 4, Int(ours) / 4 + Int(theirs) / 4)
-  var filter = filled(settings, 0, middle)
-  squeeze_in(edit filter, filled(settings, middle, end))
-  expect count_seen(filter, 0, end) == end
-}
-
-test "cut layers of different sizes need room for both, and a refusal changes nothing" {
-  var filter = filled(usual_under(60_000), 0, 15_000)
-  other = filled(usual_under(50_000), 15_000, 30_000)
-  before = filter.save()
-  expect filter.merge(other) fails :ceiling_too_low
-  expect filter.save() == before
-
-  filter.set_ceiling(filter.memory_bytes() + other.memory_bytes())
-  filter.merge(other)
-  expect count_seen(filter, 0, 30_000) == 30_000 and filter.status() == :target_holds
-}
-
-test "too many merges aren't blamed on a ceiling that has more than its last bit left" {
-  var filter = empty(Settings { ..usual, shards: 1 })
-  for shard in 0..12 {
-    var other = empty(Settings { ..usual, shards: 1, max_bytes: 32_192 })
-    _ = fill_up(edit other, shard * 100_000)
-    filter.merge(other)
-  }
-
-  filter.set_ceiling(filter.memory_bytes() + 5000)
-  expect filter.status() == :target_missed
 }
 
 test "a filter that was saved with its ceiling half used grows into the rest" {

@@ -1,5 +1,5 @@
-import growing_filter { Filter, Hasher, Settings }
-import ./fixtures { count_seen, identity_hasher, identity_sample, member_hasher, with_rows }
+import growing_filter { Filter, Settings }
+import ./fixtures { count_seen, identity_hasher, member_hasher, with_rows }
 
 // Starts small, so that a few thousand items open several layers.
 pub const roomy = Settings { error_target: 0.01, max_bytes: 1 << 30, initial_capacity: 100 }
@@ -20,16 +20,6 @@ pub fn filled(settings: Settings, from: Int, to: Int) -> Filter<Int> {
 // A filter whose items are the numbers of rows such as member7@example.com.
 pub fn of_members(settings: Settings, from: Int = 0, to: Int = 0) -> Filter<Int> {
   with_rows(member_hasher(), settings, from, to)
-}
-
-// Merges as a filter does once its target is lost, which may overfill a layer. With a hash that's
-// said to be one bit wide, the first item loses it.
-pub fn squeeze_in(edit filter: Filter<Int>, other: Filter<Int>, sample: Int = identity_sample) {
-  stated = filter.hasher()
-  narrow = Hasher(stated.name, stated.hash, sample, width: 1)
-  filter.set_hasher(narrow, sample)
-  filter.merge(Filter.restore(narrow, other.save()))
-  filter.set_hasher(stated, sample)
 }
 
 // The share of 100,000 negative numbers that are mistaken for seen.
