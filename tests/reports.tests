@@ -1,6 +1,10 @@
+// The estimate and the status, beside the errors that a filter really makes.
 import growing_filter { Settings }
 import ./fixtures { add_rows, count_seen }
-import ./helpers { cramped, empty, filled, measured_error_rate, of_members, roomy }
+import ./helpers {
+  HashScale, cramped, empty, filled, hash_bound, hash_bound_at, measured_error_rate, of_members,
+  one_hash, roomy,
+}
 
 test "an empty filter makes no errors" {
   filter = empty(roomy)
@@ -57,4 +61,30 @@ test "a target that equal hashes alone would break is reported as missed" {
   settings = Settings { ..roomy, error_target: 1e-16 }
   expect filled(settings, 0, 900).status() == :target_holds
   expect filled(settings, 0, 1850).status() == :target_missed
+}
+
+test "at a very strict target, each row adds one hash's worth of errors" {
+  var filter = of_members(hash_bound, 0, 1)
+  expect filter.status() == :target_holds and 5.2e-20 <= filter.estimated_error_rate() <= 5.7e-20
+  add_rows(edit filter, 1, 10_000)
+  expect filter.status() == :target_holds and 5.2e-16 <= filter.estimated_error_rate() <= 5.7e-16
+}
+
+test "the estimate and the status follow the count of hashes, however few there are" (
+  scale: HashScale,
+  fraction: u8,
+  sparseness: u8,
+  first_item: u32,
+) {
+  var filter = empty(hash_bound_at(scale, fraction, sparseness))
+  allowed_hashes = filter.settings().error_target / one_hash
+  for count in 1..=(2 << scale) + 1 {
+    _ = filter.add(Int(first_item) + count)
+    expect (filter.estimated_error_rate() / one_hash / F64(count)).is_near(1.0, 0.03)
+    if filter.status() == :target_holds {
+      expect F64(count) <= allowed_hashes
+    } else {
+      expect F64(count) > allowed_hashes - 0.3 * allowed_hashes.sqrt()
+    }
+  }
 }

@@ -1,11 +1,14 @@
 import crc
 import growing_filter { Filter, Hasher, RestoreError, Settings }
-import ./fixtures { count_seen, identity, identity_hasher }
-import ./helpers { cramped, filled, roomy }
+import ./fixtures { add_rows, count_seen, identity, identity_hasher }
+import ./helpers { cramped, empty, filled, of_members, roomy, usual, usual_under }
 
 const tiny = Settings { ..roomy, initial_capacity: 1 }
 const first_version: [u8] = embed "first_version.bin"
 const second_version: [u8] = embed "second_version.bin"
+
+// The version before cut layers saved this, with 8,500 rows in 23,488 of its 45,000 bytes.
+const half_used: [u8] = embed "half_used.bin"
 
 test "a restored filter carries on as if it had never stopped" {
   settings = each(roomy, cramped)
@@ -51,6 +54,24 @@ test "a filter that was saved with no sample goes by its name, until it's saved 
 }
 
 fn shifted(n: Int) -> u64 { u64.wrap(n) +% 7 }
+
+test "a filter that was saved with its ceiling half used grows into the rest" {
+  var filter = Filter.restore(of_members(usual).hasher(), half_used)
+  expect filter.memory_bytes() == 23_488 and filter.save() == half_used
+  expect count_seen(filter, 0, 8500) == 8500 and filter.status() == :target_holds
+  add_rows(edit filter, 8500, 14_000)
+  expect filter.status() == :target_holds
+}
+
+test "a filter with a cut layer is saved under a new tag, and carries on when it's restored" {
+  settings = usual_under(50_000)
+  saved = filled(settings, 0, 14_000).save()
+  expect saved.starts_with("GMF4")
+
+  var restored = Filter.restore(empty(settings).hasher(), saved)
+  add_rows(edit restored, 14_000, 20_000)
+  expect restored.save() == filled(settings, 0, 20_000).save()
+}
 
 test "another hash is refused" {
   other = Hasher("other", identity, sample: 0, width: 64)

@@ -1,10 +1,12 @@
-// Growing into what's left of the ceiling, once a doubled layer won't fit.
+// The memory ceiling: using it up, and moving it.
 import growing_filter { Filter, Settings }
+import sim
 import ./fixtures { add_rows, count_seen, fill_up }
-import ./helpers { empty, filled, measured_error_rate, of_members, roomy, usual, usual_under }
+import ./helpers {
+  cramped, empty, filled, measured_error_rate, of_members, roomy, usual, usual_under,
+}
 
-// The version before cut layers saved this, with 8,500 rows in 23,488 of its 45,000 bytes.
-const half_used: [u8] = embed "half_used.bin"
+// # Cutting a layer to what's left, once a doubled one won't fit
 
 test "a ceiling that's just short of a doubled layer is used up" {
   var filter = of_members(usual_under(1_900_000), 0, 640_000)
@@ -55,20 +57,47 @@ test "after a cut layer, a large raise finishes its level and goes back to doubl
   expect filter.memory_bytes() == whole.memory_bytes() + 64
 }
 
-test "a filter that was saved with its ceiling half used grows into the rest" {
-  var filter = Filter.restore(of_members(usual).hasher(), half_used)
-  expect filter.memory_bytes() == 23_488 and filter.save() == half_used
-  expect count_seen(filter, 0, 8500) == 8500 and filter.status() == :target_holds
-  add_rows(edit filter, 8500, 14_000)
-  expect filter.status() == :target_holds
+// # Setting the ceiling in place
+
+test "the ceiling can come down to the memory in use, and no further" {
+  var filter = of_members(usual, 0, 1_000_000)
+  before = filter.save()
+  for max_bytes in [4_080_703, 0, -1, Int.min_value()] {
+    expect filter.set_ceiling(max_bytes) fails :below_memory_in_use
+    expect filter.save() == before
+  }
+
+  filter.set_ceiling(4_080_704)
+  for each_one in [Filter.restore(filter.hasher(), filter.save()), filter] {
+    expect each_one.settings() == usual_under(4_080_704)
+    expect each_one.status() == :target_holds and 399_000 <= each_one.room() <= 409_000
+  }
 }
 
-test "a filter with a cut layer is saved under a new tag, and carries on when it's restored" {
-  settings = usual_under(50_000)
-  saved = filled(settings, 0, 14_000).save()
-  expect saved.starts_with("GMF4")
+test "the status follows the ceiling at once" {
+  var filter = empty(cramped)
+  _ = fill_up(edit filter, 0)
 
-  var restored = Filter.restore(empty(settings).hasher(), saved)
-  add_rows(edit restored, 14_000, 20_000)
-  expect restored.save() == filled(settings, 0, 20_000).save()
+  filter.set_ceiling(Int.max_value())
+  expect filter.status() == :target_holds
+  filter.set_ceiling(filter.memory_bytes())
+  expect filter.status() == :ceiling_reached
+}
+
+test "a ceiling that's raised in time takes no memory, and might as well have always been there" {
+  var filter = filled(cramped, 0, 500)
+  expect sim.bytes_allocated(() => filter.set_ceiling(roomy.max_bytes)) == 0
+  add_rows(edit filter, 500, 5000)
+  expect filter.save() == filled(roomy, 0, 5000).save()
+}
+
+test "raising the ceiling doesn't take back the errors of an overfilled layer" {
+  var filter = of_members(usual_under(1_000_000), 0, 450_000)
+  expect filter.status() == :ceiling_reached
+  expect filter.estimated_error_rate().to_fixed(4) == "0.0019" and filter.room() == 0
+  expect filter.ceiling_for(1) is none
+
+  filter.set_ceiling(100_000_000)
+  expect filter.status() == :target_missed and count_seen(filter, 0, 450_000) == 450_000
+  expect filter.room() == 0
 }
