@@ -102,7 +102,9 @@ fn try_merge(ours: Stack, theirs: Stack) -> Stack? {
   merged
 }
 
-test "no other merge is refused, if a layer of each shape fits" (seed: u64) {
+test "a merge is refused only if it would overfill a layer while the target holds, or can't fit" (
+  seed: u64,
+) {
   var rng = random.new(seed)
   for _ in 0..10 {
     (ours, theirs) = random_pair(edit rng)

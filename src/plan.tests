@@ -7,7 +7,7 @@ test "a target that isn't a chance, or that no hash could meet, is refused" {
   expect Settings { ..one_percent, error_target }.first_shape() fails :bad_error_target
 }
 
-test "counts below 1 are refused" {
+test "an initial capacity or a count of shards below 1 is refused" {
   count = each(0, -1, Int.min_value())
   expect Settings {
     ..one_percent,
@@ -169,7 +169,7 @@ test "a ceiling that's raised by the least that opens a layer never spends over 
   expect_to_keep_to_one_share(settings, [1], layer_count: 3000)
 }
 
-test "nor does one that's raised in any other steps" (
+test "a ceiling that's raised in any steps never spends over a shard's part" (
   halvings: Halvings,
   capacity: u16,
   steps: [u32; 5],
@@ -272,7 +272,7 @@ fn ceilings_up_to(last: Int, earlier: [u16]) -> List<Int> {
   earlier.sorted().map(share => (last * Int(share)) >> 16) + [last]
 }
 
-test "so can one with any other first layer and ceilings" (
+test "a filter of nearly 1 TiB can grow, whatever its first layer and its ceilings were" (
   level: Level,
   excess: u16,
   shortfall: u32,
@@ -284,7 +284,7 @@ test "so can one with any other first layer and ceilings" (
   expect_no_ceiling_at_a_third(settings, shapes)
 }
 
-test "so can a merge of two that take up to 1 TiB together, whether or not twins are combined" (
+test "a merge of two filters of up to 1 TiB together can grow, whether or not twins are combined" (
   level: Level,
   excess: u16,
   share: u16,

@@ -15,7 +15,7 @@ test "a ceiling that's just short of a doubled layer is used up" {
   expect filter.status() == :ceiling_reached and 1_881_000 <= filter.memory_bytes() <= 1_900_000
 }
 
-test "so is a larger one" {
+test "a ceiling of 8 MB, just short of a doubled layer, holds 2,600,000 rows within the target" {
   expect of_members(usual_under(8_000_000), 0, 2_600_000).status() == :target_holds
 }
 

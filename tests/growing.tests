@@ -12,7 +12,7 @@ test "an item is new until it's added" {
   expect filter.check("bob@example.com") == :definitely_new
 }
 
-test "it grows to hundreds of times its first size, forgets nothing, and meets its target" {
+test "a filter grows to hundreds of times its first size, forgets nothing, and meets its target" {
   error_target = each(0.5, 0.01, 0.001)
   filter = filled(Settings { ..roomy, error_target, shards: 1 }, 0, 50_000)
   expect filter.layer_count() >= 8

@@ -33,7 +33,7 @@ test "a restored filter allocates the memory that it reports" {
   expect is_reported(allocated, filter)
 }
 
-test "so does one that the first version saved, whose layers have to be upgraded" {
+test "a filter that's upgraded from the first version allocates the memory that it reports" {
   var filter = empty(roomy)
   allocated =
     sim.bytes_allocated(() => { filter = Filter.restore(identity_hasher(), first_version) })

@@ -25,7 +25,7 @@ test "filters agree with exact sets" (ceilings: [Ceiling; 3], steps: List<Step>)
   run(:whole_layers, ceilings, steps)
 }
 
-test "so do filters with cut layers" (ceilings: [Ceiling; 3], steps: List<Step>) {
+test "filters with cut layers agree with exact sets" (ceilings: [Ceiling; 3], steps: List<Step>) {
   start: List<Step> = [:add_run(0, 0, 255), :add_run(0, 6, 255), :add_run(0, 12, 255)]
   run(:cut_layers, ceilings, start + steps)
 }

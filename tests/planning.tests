@@ -37,7 +37,7 @@ type Halvings = Int where 1 <= it <= 60
 type Width = Int where 8 <= it <= 64
 type Scale = Int where 0 <= it <= 28
 
-test "the answer gives the room, and no ceiling that's much lower does" (
+test "the ceiling that's needed gives the room, and no much lower one does" (
   halvings: Halvings,
   width: Width,
   counts: [u8; 4],
@@ -48,7 +48,7 @@ test "the answer gives the room, and no ceiling that's much lower does" (
   expect_answer_near_or_under(filter, filter.memory_bytes() + (Int(extra) << scale))
 }
 
-test "that goes for a layer that's crowded, and that equal hashes end early" {
+test "the ceiling that's needed is near the lowest for a crowded layer that equal hashes end" {
   filter = after_merges(halvings: 2, width: 43, counts: [46, 131, 129, 127])
   expect_answer_near_or_under(filter, filter.memory_bytes() + (7508 << 28))
 }

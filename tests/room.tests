@@ -207,7 +207,7 @@ test "the room fits however near its target an overfilled filter is" (
   expect_room_to_fit(edit filter, 65_535 - raise, asks_twice)
 }
 
-test "and however much of it merges have spent" (
+test "the room fits however much of a loose target merges have spent" (
   percent: Share,
   capacity: u16,
   sizes: [Tenths; 12],

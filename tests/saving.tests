@@ -73,7 +73,7 @@ test "a filter with a cut layer is saved under a new tag, and carries on when it
   expect restored.save() == filled(settings, 0, 20_000).save()
 }
 
-test "another hash is refused" {
+test "a restore with another hasher's name is refused" {
   other = Hasher("other", identity, sample: 0, width: 64)
   expect Filter.restore(other, filled(tiny, 0, 5).save()) fails :saved_with_other_hash("identity")
 }
