@@ -25,7 +25,12 @@ pub data LayerErrors {
   variance: F64,
 }
 
-pub fn LayerErrors.of(shape: Shape, pass_rate: F64, keys: F64, width: HashWidth) -> LayerErrors {
+pub inline fn LayerErrors.of(
+  shape: Shape,
+  pass_rate: F64,
+  keys: F64,
+  width: HashWidth,
+) -> LayerErrors {
   from_equal_hashes = min(with_neighbors(keys, pass_rate) * collision_rate, 1.0)
   var errors = LayerErrors {
     from_bits: shape.error_rate(pass_rate),

@@ -139,8 +139,8 @@ fn Forecast.keeps_target_at(self, layer: OpenLayer, load: F64) -> Bool {
 }
 
 fn Forecast.count_errors(edit self, layer: OpenLayer, load: F64) {
-  overshoot = layer.overshoot_at(load)
-  @errors = @errors.with_layer(layer.errors_at(load, @width))
+  (errors, overshoot) = layer.errors_at(load, @width)
+  @errors = @errors.with_layer(errors)
   @squared_overshoots += overshoot * overshoot
 }
 

@@ -42,13 +42,11 @@ pub fn OpenLayer.final_load(self) -> F64 {
   max(@full_load, @load) + F64(@shape.probe_count) / F64(@shape.word_count) / 2.0
 }
 
-pub fn OpenLayer.errors_at(self, load: F64, width: HashWidth) -> LayerErrors {
-  LayerErrors.of(@shape, pass_rate_at(load), @keys + @keys_until(load), width)
-}
-
-// What an unlucky last item would add to those errors.
-pub fn OpenLayer.overshoot_at(self, load: F64) -> F64 {
-  @shape.error_rate(pass_rate_at(load) + @unlucky_rise) - @error_rate_at(load)
+// Its errors at this load, and its overshoot, which is what an unlucky last item would add to them.
+pub inline fn OpenLayer.errors_at(self, load: F64, width: HashWidth) -> (LayerErrors, F64) {
+  pass_rate = pass_rate_at(load)
+  errors = LayerErrors.of(@shape, pass_rate, @keys + @keys_until(load), width)
+  (errors, @shape.error_rate(pass_rate + @unlucky_rise) - errors.from_bits)
 }
 
 // Some keys pass the layer on the way, and so aren't reported as new. Simpson's rule gives the

@@ -90,11 +90,10 @@ fn largest_twins(layers: [any Bits]) -> (Size, Size)? {
       found_words == 0 and are_distinct(shapes_of(layers[..second]))
     }
 
+    if layer.shape().word_count <= found_words { continue }
     first = layers[..second].find_where(other => other.shape() == layer.shape()) else continue
-    if layer.shape().word_count > found_words {
-      found = (first, second)
-      found_words = layer.shape().word_count
-    }
+    found = (first, second)
+    found_words = layer.shape().word_count
   }
 
   found
