@@ -131,7 +131,7 @@ merging can lose the target.
 
 Merging a thousand filters is usually quicker than filling them, but **it's much slower after small
 raises.** A thousand filters with 40,000 layers between them took 52 s, which was longer than filling
-them. Without room for all of them, such merges have taken six minutes.
+them.
 
 ## Choosing a hash
 A `Hasher` has a name, your hash function, a sample item and a width. The filter can't see any of these
